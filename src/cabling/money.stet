@@ -1,0 +1,23 @@
+// Whole yen, and how to divide them without losing one.
+
+pub type Yen = Int where it >= 0
+
+// Divides an amount in proportion to the weights. The odd yen go to the shares that lost the most
+// by rounding down, and in a tie, to the earlier one.
+pub fn apportion(amount: Yen, weights: [Yen]) -> List<Yen> {
+  require amount == 0 or weights.any(weight => weight > 0)
+  claim result.size == weights.size and result.sum() == amount
+  claim every i in 0..weights.size {
+    if weights[i] == 0 { result[i] == 0 }
+  }
+
+  claim if amount <= weights.sum() {
+    every i in 0..weights.size { result[i] <= weights[i] }
+  }
+
+  if amount == 0 { return List.filled(weights.size, Yen(0)) }
+  shares = WholeUnits.units(amount).split_by_weights(weights) else panic("a weight is positive")
+  shares.map(share => Yen(share.units))
+}
+
+type WholeUnits = Decimal(0)
