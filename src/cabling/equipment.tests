@@ -1,8 +1,4 @@
-import ./helpers { day }
-
-fn bought(cost: Yen, date: Str, life: Years) -> Equipment {
-  Equipment.of(cost, day(date), life) else panic("its life is too long")
-}
+import ./helpers { bought, day }
 
 test "equipment loses the same value each day, until it has none" {
   cable = bought(36_500, "2021-04-01", 1)

@@ -1,6 +1,12 @@
 // Whole yen, and how to divide them without losing one.
 
 pub type Yen = Int where it >= 0
+pub type Name = Text where not it.is_blank(), "can't be blank"
+
+// An amount for each household.
+pub type Amounts = Map<Name, Yen>
+
+pub spec fn amount_for(amounts: Amounts, household: Name) -> Int { amounts.get(household) else 0 }
 
 // Divides an amount in proportion to the weights. The odd yen go to the shares that lost the most
 // by rounding down, and in a tie, to the earlier one.

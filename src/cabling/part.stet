@@ -1,0 +1,194 @@
+// The books of one cable or switch: who uses it, who paid for it, and what they've got back.
+import time { Date }
+import ./division { Holder }
+import ./equipment { Equipment }
+import ./money { Amounts, Name, Yen, amount_for, apportion }
+
+pub type Part {
+  pub readonly equipment: Equipment,
+  pub readonly valued_on: Date,
+  holdings: Holdings,
+} where equipment.installed <= valued_on
+  claim total_stake(@holdings) == @equipment.value_on(@valued_on)
+
+type Holdings = Map<Name, Holding>
+
+// `paid` and `refunded` are totals since the network began, so they outlast a replacement.
+type Holding { is_user: Bool = false, stake: Yen = 0, paid: Yen = 0, refunded: Yen = 0 }
+  // A refund comes out of a stake, and a stake is only ever money that was put in.
+  claim @refunded + @stake <= @paid
+
+// What a newcomer pays for one part. `users` counts them too.
+pub data Charge { value: Yen, users: Size, fee: Yen, refunds: Amounts }
+
+pub fn Part.new(equipment: Equipment, users: [Name], payments: Amounts) -> Part {
+  require payments.values().sum() == equipment.cost
+  claim result.equipment == equipment and result.valued_on == equipment.installed
+  claim every name: Name { result.paid_by(name) == amount_for(payments, name) }
+  claim every name: Name { result.refunded_to(name) == 0 }
+
+  var holdings = Holdings()
+  for user in users { holdings[user] = Holding { is_user: true } }
+  fund(edit holdings, payments)
+  Part { equipment, valued_on: equipment.installed, holdings }
+}
+
+// The stakes in the old equipment are written off.
+pub fn Part.replace(edit self, equipment: Equipment, payments: Amounts) {
+  require payments.values().sum() == equipment.cost
+  claim @equipment == equipment and @valued_on == equipment.installed
+  claim every name: Name {
+    @paid_by(name) == (old self).paid_by(name) + amount_for(payments, name)
+  }
+
+  claim every name: Name { @refunded_to(name) == (old self).refunded_to(name) }
+
+  write_down(edit @holdings, 0)
+  fund(edit @holdings, payments)
+  @valued_on = equipment.installed
+  @equipment = equipment
+}
+
+pub fn Part.admit(edit self, newcomer: Name, date: Date) -> Charge {
+  require @valued_on <= date
+  claim @equipment == old @equipment and @valued_on == date
+  claim result.value == @equipment.value_on(date) and result.users == (old self).user_count() + 1
+  claim result.fee <= result.value / result.users
+  claim if (old self).paid_by(newcomer) == 0 { result.fee == result.value / result.users }
+  claim result.refunds.values().sum() == result.fee and not result.refunds.has(newcomer)
+  claim every name: Name {
+    @paid_by(name) == (old self).paid_by(name) + if name == newcomer { result.fee } else { 0 }
+  }
+
+  claim every name: Name {
+    @refunded_to(name) == (old self).refunded_to(name) + amount_for(result.refunds, name)
+  }
+
+  users = @user_count() + 1
+  value = @equipment.value_on(date)
+  proof equipment.value_never_rises(@equipment, @valued_on, date)
+  @valued_on = date
+  write_down(edit @holdings, value)
+
+  seat = @holdings.position_or_insert(newcomer, Holding {})
+  holders =
+    @holdings.values().map(holding => Holder { stake: holding.stake, is_user: holding.is_user })
+  prove holders.sum(holder => holder.stake) == value
+  prove holders.count(holder => holder.is_user) + 1 == users
+  prove holders[seat].stake <= (old self).paid_by(newcomer)
+  shares = division.divide(holders, seat)
+  refunds = pay_out(edit @holdings, shares.refunds)
+  take_fee(edit @holdings, newcomer, shares.fee)
+  Charge { value, users, fee: shares.fee, refunds }
+}
+
+// The household keeps its stake, for later newcomers to buy out.
+pub fn Part.release(edit self, user: Name) {
+  claim @equipment == old @equipment and @valued_on == old @valued_on
+  claim every name: Name { @paid_by(name) == (old self).paid_by(name) }
+  claim every name: Name { @refunded_to(name) == (old self).refunded_to(name) }
+
+  @holdings[user].is_user = false
+}
+
+pub fn Part.users(self) -> List<Name> { @holdings.filter((_, holding) => holding.is_user).keys() }
+
+pub fn Part.user_count(self) -> Size { @holdings.values().count(holding => holding.is_user) }
+
+pub fn Part.paid_by(self, household: Name) -> Yen { holding_of(@holdings, household).paid }
+
+pub fn Part.refunded_to(self, household: Name) -> Yen {
+  claim result <= @paid_by(household)
+
+  holding_of(@holdings, household).refunded
+}
+
+fn holding_of(holdings: Holdings, household: Name) -> Holding {
+  holdings.get(household) else Holding {}
+}
+
+spec fn total_stake(holdings: Holdings) -> Int { holdings.values().sum(holding => holding.stake) }
+
+fn Holding.pay_in(edit self, amount: Yen) {
+  @paid += amount
+  @stake += amount
+}
+
+fn fund(edit holdings: Holdings, payments: Amounts) {
+  claim total_stake(holdings) == total_stake(old holdings) + payments.values().sum()
+  claim every name: Name {
+    holding_of(holdings, name).paid
+        == holding_of(old holdings, name).paid + amount_for(payments, name)
+      and holding_of(holdings, name).refunded == holding_of(old holdings, name).refunded
+  }
+
+  for household, amount in payments { holdings.get_or_insert(household, Holding {}).pay_in(amount) }
+}
+
+fn take_fee(edit holdings: Holdings, newcomer: Name, fee: Yen) {
+  claim total_stake(holdings) == total_stake(old holdings) + fee
+  claim every name: Name {
+    holding_of(holdings, name).paid
+        == holding_of(old holdings, name).paid + if name == newcomer { fee } else { 0 }
+      and holding_of(holdings, name).refunded == holding_of(old holdings, name).refunded
+  }
+
+  edit holding = holdings[newcomer]
+  holding.pay_in(fee)
+  holding.is_user = true
+}
+
+// Everyone bears the part's loss of value in proportion to their stake.
+fn write_down(edit holdings: Holdings, value: Yen) {
+  proved require value <= total_stake(holdings)
+  claim total_stake(holdings) == value
+  claim holdings.values().count(holding => holding.is_user)
+    == (old holdings).values().count(holding => holding.is_user)
+  claim every name: Name {
+    holding_of(holdings, name).paid == holding_of(old holdings, name).paid
+      and holding_of(holdings, name).refunded == holding_of(old holdings, name).refunded
+  }
+
+  stakes = apportion(value, holdings.values().map(holding => holding.stake))
+  for at, stake in stakes {
+    invariant holdings.keys() == (old holdings).keys()
+    invariant every i in 0..stakes.size {
+      holdings.value_at(i)
+        == if i < at {
+          Holding { ..(old holdings).value_at(i), stake: stakes[i] }
+        } else {
+          (old holdings).value_at(i)
+        }
+    }
+
+    holdings.value_at(at).stake = stake
+  }
+}
+
+// Takes each refund out of the holding at the same position.
+fn pay_out(edit holdings: Holdings, refunds: [Yen]) -> Amounts {
+  proved require refunds.size == holdings.size
+  proved require every at, refund in refunds { refund <= holdings.value_at(at).stake }
+  claim result.values().sum() == refunds.sum()
+  claim total_stake(holdings) == total_stake(old holdings) - refunds.sum()
+  claim every at, refund in refunds {
+    if refund == 0 { not result.has((old holdings).key_at(at)) }
+  }
+
+  claim every name: Name {
+    holding_of(holdings, name).paid == holding_of(old holdings, name).paid
+      and holding_of(holdings, name).refunded
+        == holding_of(old holdings, name).refunded + amount_for(result, name)
+  }
+
+  var by_household = Amounts()
+  for at, refund in refunds {
+    if refund == 0 { continue }
+    by_household.get_or_insert(holdings.key_at(at), 0) += refund
+    edit holding = holdings.value_at(at)
+    holding.stake -= refund
+    holding.refunded += refund
+  }
+
+  by_household
+}
