@@ -1,0 +1,47 @@
+// How the parts are wired together.
+import ./money { Name }
+import ./problem { Problem }
+
+// Each part's neighbor toward the outside line, which is none for the part that meets that line.
+// A part is added after its neighbor, so there can't be a loop.
+pub type Tree { pub readonly upstream: Map<Name, Name?> }
+
+pub fn Tree.new() -> Tree { Tree { upstream: Map() } }
+
+pub fn Tree.add(edit self, part: Name, upstream: Name?) {
+  claim if fails { identical(self, old self) }
+  claim if succeeds {
+    not (old @upstream).has(part) and @upstream.get(part) == some(upstream)
+  }
+
+  claim every other: Name {
+    other == part or @upstream.get(other) == (old @upstream).get(other)
+  }
+
+  if @upstream.has(part) { fail Problem.repeated_part(part) }
+  match upstream {
+    some(neighbor) => if not @upstream.has(neighbor) { fail Problem.unknown_part(neighbor) }
+    // A second root is likely a slip, and would excuse its users from paying for the trunk.
+    none => if not @upstream.is_empty() { fail Problem.missing_upstream(part) }
+  }
+
+  @upstream[part] = upstream
+}
+
+// The path starts at `start`, only ever steps upstream, and ends at the outside line.
+pub spec fn Tree.is_path(self, start: Name, path: [Name]) -> Bool {
+  path.size > 0
+    and path[0] == start
+    and @upstream.get(path[path.size - 1]) == some(none)
+    and every i in 1..path.size { @upstream.get(path[i - 1]) == some(some(path[i])) }
+}
+
+pub fn Tree.path_from(self, start: Name) -> List<Name> {
+  claim succeeds == @upstream.has(start)
+  claim if succeeds { @is_path(start, result) }
+
+  if not @upstream.has(start) { fail Problem.unknown_part(start) }
+  var path: List<Name> = [start]
+  while @upstream[path[path.size - 1]] is some(next) { path.push(next) }
+  path
+}
