@@ -1,7 +1,15 @@
 // Why the library refuses an entry.
 import ./money { Name }
 
-pub type Problem = unknown_part(Name) | repeated_part(Name) | missing_upstream(Name)
+pub type Problem =
+  | unknown_part(Name)
+  | repeated_part(Name)
+  | missing_upstream(Name)
+  | already_connected(Name)
+  | life_too_long(Name)
+  | nobody_to_pay(Name)
+  | payments_dont_add_up(Name)
+  | too_much_money
 
 Problem is Shown {
   fn text(self) -> Text {
@@ -9,6 +17,11 @@ Problem is Shown {
       :unknown_part(part) => "no part named {part} has been listed so far"
       :repeated_part(part) => "there's already a part named {part}"
       :missing_upstream(part) => "{part} needs an upstream part, since only the first has none"
+      :already_connected(household) => "{household} is already connected"
+      :life_too_long(part) => "the life of {part} would end after the year 9999"
+      :nobody_to_pay(part) => "nobody uses {part}, so paid_by has to say who paid for it"
+      :payments_dont_add_up(part) => "the payments for {part} don't add up to its cost"
+      :too_much_money => "the amounts add up to more yen than can be counted"
     }
   }
 }
