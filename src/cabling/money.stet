@@ -8,6 +8,15 @@ pub type Amounts = Map<Name, Yen>
 
 pub spec fn amount_for(amounts: Amounts, household: Name) -> Int { amounts.get(household) else 0 }
 
+pub fn add_amounts(edit totals: Amounts, more: Amounts) {
+  claim totals.values().sum() == (old totals).values().sum() + more.values().sum()
+  claim every name: Name {
+    amount_for(totals, name) == amount_for(old totals, name) + amount_for(more, name)
+  }
+
+  for household, amount in more { totals.get_or_insert(household, 0) += amount }
+}
+
 // Divides an amount in proportion to the weights. The odd yen go to the shares that lost the most
 // by rounding down, and in a tie, to the earlier one.
 pub fn apportion(amount: Yen, weights: [Yen]) -> List<Yen> {

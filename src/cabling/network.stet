@@ -1,8 +1,8 @@
 // The books of a resident-funded network. Make one with `Network.found`, and then enter what
 // happens to it in date order. An entry that's refused fails with a Problem, and changes nothing.
 import time { Date }
-import ./money { Amounts, Name, Yen }
-import ./part { Part }
+import ./money { Amounts, Name, Yen, add_amounts, amount_for }
+import ./part { Charge, Part }
 import ./problem { Problem }
 import ./purchase { Purchase }
 import ./tree { Tree }
@@ -23,6 +23,10 @@ pub data NewPart { name: Name, upstream: Name? = none, purchase: Purchase }
 
 // `at` is the part that the household plugs into.
 pub data Connection { household: Name, at: Name }
+
+// What a newcomer pays, and who gets it. `charges` has the working for each part on their path,
+// from the household to the outside line.
+pub data Settlement { fee: Yen, refunds: Amounts, charges: Map<Name, Charge> }
 
 pub data Account { household: Name, is_connected: Bool, paid: Yen, refunded: Yen }
 
@@ -52,6 +56,60 @@ pub fn Network.found(date: Date, new_parts: [NewPart], founders: [Connection]) -
   network
 }
 
+// Connects a household. To quote a fee without entering it, call this on a copy of the network.
+pub fn Network.join(edit self, date: Date, household: Name, at: Name) -> Settlement {
+  claim if fails { identical(self, old self) }
+  claim fails
+    == (date < old @today
+      or (old self).plugged_into(household) is not none
+      or not (old @tree).upstream.has(at)
+      or fails :too_much_money)
+  claim if succeeds { @tree.is_path(at, result.charges.keys()) }
+  claim if succeeds {
+    result.fee == result.charges.values().sum(charge => charge.fee)
+  }
+
+  claim if succeeds { result.fee == result.refunds.values().sum() }
+  claim if succeeds { amount_for(result.refunds, household) == 0 }
+  claim if succeeds {
+    every name, charge in result.charges {
+      (old @parts).get(name) is some(part) and charge.is_fair(part, household, date)
+    }
+  }
+
+  // The books record just what the settlement says.
+  claim if succeeds {
+    every name: Name {
+      @paid_by(name) == (old self).paid_by(name) + if name == household { result.fee } else { 0 }
+    }
+  }
+
+  claim if succeeds {
+    every name: Name {
+      @refunded_to(name) == (old self).refunded_to(name) + amount_for(result.refunds, name)
+    }
+  }
+
+  @check_date(date)
+  if @plugged_into(household) is not none { fail Problem.already_connected(household) }
+  path = @tree.path_from(at)
+
+  // The fee can't be more than the path is worth, and no later total can overflow if that fits.
+  var worth = 0
+  for name in path {
+    worth =
+      worth.checked_add(@parts[name].equipment.value_on(date)) else fail Problem.too_much_money
+  }
+
+  @check_room_for(worth)
+
+  settlement = settle(edit @parts, path, household, date)
+  @households[household] = at
+  @turnover += settlement.fee
+  @today = date
+  settlement
+}
+
 // The accounts of everyone who has joined or paid, in the order that they first did.
 pub fn Network.accounts(self) -> List<Account> {
   claim every account in result { account.refunded <= account.paid }
@@ -72,16 +130,17 @@ pub fn Network.account(self, household: Name) -> Account {
   Account { household, is_connected: @plugged_into(household) is not none, paid, refunded }
 }
 
-pub spec fn Network.paid_by(self, household: Name) -> Int {
-  @parts.values().sum(part => part.paid_by(household))
-}
+pub spec fn Network.paid_by(self, household: Name) -> Int { total_paid(@parts, household) }
 
-pub spec fn Network.refunded_to(self, household: Name) -> Int {
-  @parts.values().sum(part => part.refunded_to(household))
-}
+pub spec fn Network.refunded_to(self, household: Name) -> Int { total_refunded(@parts, household) }
 
 // Returns none for a household that isn't connected.
 pub fn Network.plugged_into(self, household: Name) -> Name? { try @households.get(household) }
+
+// An entry in the past would change fees that have already been settled.
+fn Network.check_date(self, date: Date) {
+  if date < @today { fail Problem.out_of_order(@today) }
+}
 
 fn Network.check_room_for(self, amount: Yen) {
   if amount > Int.max_value() - @turnover { fail Problem.too_much_money }
@@ -94,4 +153,50 @@ fn Network.note_purchase(edit self, date: Date, payments: Amounts) {
   }
 
   @today = date
+}
+
+fn settle(edit parts: Map<Name, Part>, path: [Name], newcomer: Name, date: Date) -> Settlement {
+  proved require every j in 0..path.size {
+    every i in 0..j { path[i] != path[j] }
+  }
+
+  claim result.charges.keys() == path
+  claim result.fee == result.charges.values().sum(charge => charge.fee)
+  claim result.fee == result.refunds.values().sum() and amount_for(result.refunds, newcomer) == 0
+  claim every name, charge in result.charges {
+    (old parts).get(name) is some(part) and charge.is_fair(part, newcomer, date)
+  }
+
+  claim every name: Name {
+    total_paid(parts, name)
+      == total_paid(old parts, name) + if name == newcomer { result.fee } else { 0 }
+  }
+
+  claim every name: Name {
+    total_refunded(parts, name)
+      == total_refunded(old parts, name) + amount_for(result.refunds, name)
+  }
+
+  var fee: Yen = 0, refunds = Amounts(), charges = Map<Name, Charge>()
+  for done, name in path {
+    invariant charges.keys() == path[..done]
+    invariant every other: Name {
+      charges.has(other) or identical(parts.get(other), (old parts).get(other))
+    }
+
+    charge = parts[name].admit(newcomer, date)
+    fee += charge.fee
+    add_amounts(edit refunds, charge.refunds)
+    charges[name] = charge
+  }
+
+  Settlement { fee, refunds, charges }
+}
+
+spec fn total_paid(parts: Map<Name, Part>, household: Name) -> Int {
+  parts.values().sum(part => part.paid_by(household))
+}
+
+spec fn total_refunded(parts: Map<Name, Part>, household: Name) -> Int {
+  parts.values().sum(part => part.refunded_to(household))
 }

@@ -52,3 +52,41 @@ test "a network that makes no sense isn't founded" {
     [plug("a", "gold")],
   ) fails :too_much_money
 }
+
+test "a newcomer pays for their own path, and refunds those who paid for it" {
+  var network = building()
+  settlement = network.join(day("2021-01-01"), "d", "east")
+  expect settlement.charges.keys() == ["east", "router"]
+  expect settlement.fee == 12_000 / 3 + 36_000 / 4
+  expect settlement.refunds == amounts([("a", 5000), ("b", 5000), ("c", 3000)])
+  expect network.totals()
+    == [("a", 18_000, 5000), ("b", 18_000, 5000), ("c", 21_000, 3000), ("d", 13_000, 0)]
+}
+
+test "each part is valued by its own age" {
+  var network = building()
+  charges = network.join(day("2023-01-01"), "d", "west").charges
+  expect charges["router"] == Charge { value: 0, users: 4, fee: 0, refunds: amounts([]) }
+  expect charges["west"]
+    == Charge { value: 7200, users: 2, fee: 3600, refunds: amounts([("c", 3600)]) }
+}
+
+test "joining is free once everything has worn out" {
+  var network = building()
+  settlement = network.join(day(each("2031-01-01", "9999-12-31")), "d", "east")
+  expect settlement.fee == 0 and settlement.refunds.is_empty()
+}
+
+test "a join that makes no sense is refused" {
+  var network = building()
+  expect network.join(day("2021-01-01"), "a", "west") fails :already_connected("a")
+  expect network.join(day("2021-01-01"), "d", "roof") fails :unknown_part("roof")
+  expect network.join(day("2020-12-31"), "d", "west") fails :out_of_order(_)
+  expect network.accounts() == building().accounts()
+}
+
+test "a join whose totals might not fit is refused" {
+  date = day("2021-01-01")
+  var network = Network.found(date, [new_part("hub", none, Int.max_value())], [plug("a", "hub")])
+  expect network.join(date, "b", "hub") fails :too_much_money
+}

@@ -21,6 +21,17 @@ type Holding { is_user: Bool = false, stake: Yen = 0, paid: Yen = 0, refunded: Y
 // What a newcomer pays for one part. `users` counts them too.
 pub data Charge { value: Yen, users: Size, fee: Yen, refunds: Amounts }
 
+// A newcomer pays an equal share of the part's present value. They may pay less only if they've
+// paid toward it before, and a part that has worn out is free.
+pub spec fn Charge.is_fair(self, part: Part, newcomer: Name, date: Date) -> Bool {
+  part.equipment.installed <= date
+    and @value == part.equipment.value_on(date)
+    and @users == part.user_count() + 1
+    and @fee * @users <= @value
+    and (part.paid_by(newcomer) > 0 or @fee == @value / @users)
+    and (date < part.equipment.expires or @fee == 0)
+}
+
 pub fn Part.new(equipment: Equipment, users: [Name], payments: Amounts) -> Part {
   require payments.values().sum() == equipment.cost
   claim result.equipment == equipment and result.valued_on == equipment.installed
@@ -52,9 +63,7 @@ pub fn Part.replace(edit self, equipment: Equipment, payments: Amounts) {
 pub fn Part.admit(edit self, newcomer: Name, date: Date) -> Charge {
   require @valued_on <= date
   claim @equipment == old @equipment and @valued_on == date
-  claim result.value == @equipment.value_on(date) and result.users == (old self).user_count() + 1
-  claim result.fee <= result.value / result.users
-  claim if (old self).paid_by(newcomer) == 0 { result.fee == result.value / result.users }
+  claim result.is_fair(old self, newcomer, date)
   claim result.refunds.values().sum() == result.fee and not result.refunds.has(newcomer)
   claim every name: Name {
     @paid_by(name) == (old self).paid_by(name) + if name == newcomer { result.fee } else { 0 }

@@ -1,4 +1,5 @@
 // Why the library refuses an entry.
+import time { Date }
 import ./money { Name }
 
 pub type Problem =
@@ -9,6 +10,7 @@ pub type Problem =
   | life_too_long(Name)
   | nobody_to_pay(Name)
   | payments_dont_add_up(Name)
+  | out_of_order(latest: Date)
   | too_much_money
 
 Problem is Shown {
@@ -21,6 +23,7 @@ Problem is Shown {
       :life_too_long(part) => "the life of {part} would end after the year 9999"
       :nobody_to_pay(part) => "nobody uses {part}, so paid_by has to say who paid for it"
       :payments_dont_add_up(part) => "the payments for {part} don't add up to its cost"
+      :out_of_order(latest) => "it's dated before an earlier entry, of {latest}"
       :too_much_money => "the amounts add up to more yen than can be counted"
     }
   }

@@ -39,9 +39,28 @@ pub spec fn Tree.is_path(self, start: Name, path: [Name]) -> Bool {
 pub fn Tree.path_from(self, start: Name) -> List<Name> {
   claim succeeds == @upstream.has(start)
   claim if succeeds { @is_path(start, result) }
+  claim if succeeds {
+    every j in 0..result.size {
+      every i in 0..j { result[i] != result[j] }
+    }
+  }
 
   if not @upstream.has(start) { fail Problem.unknown_part(start) }
   var path: List<Name> = [start]
   while @upstream[path[path.size - 1]] is some(next) { path.push(next) }
+  prove every j in 0..path.size {
+    every i in 0..j { path[i] != path[j] }
+  } by {
+    never_revisits(self, start, path, i, j)
+  }
+
   path
+}
+
+proof fn never_revisits(tree: Tree, start: Name, path: [Name], i: Int, j: Int) {
+  require tree.is_path(start, path) and 0 <= i < j < path.size
+  decreases path.size - j
+  claim path[i] != path[j]
+
+  if j + 1 < path.size { never_revisits(tree, start, path, i + 1, j + 1) }
 }
