@@ -110,6 +110,20 @@ pub fn Network.join(edit self, date: Date, household: Name, at: Name) -> Settlem
   settlement
 }
 
+// Disconnects a household. No money moves until later newcomers buy out its stakes.
+pub fn Network.leave(edit self, date: Date, household: Name) {
+  claim if fails { identical(self, old self) }
+  claim fails == (date < old @today or (old self).plugged_into(household) is none)
+  claim every name: Name { @paid_by(name) == (old self).paid_by(name) }
+  claim every name: Name { @refunded_to(name) == (old self).refunded_to(name) }
+
+  @check_date(date)
+  at = @plugged_into(household) else fail Problem.not_connected(household)
+  for name in @tree.path_from(at) { @parts[name].release(household) }
+  @households[household] = none
+  @today = date
+}
+
 // The accounts of everyone who has joined or paid, in the order that they first did.
 pub fn Network.accounts(self) -> List<Account> {
   claim every account in result { account.refunded <= account.paid }

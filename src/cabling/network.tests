@@ -90,3 +90,28 @@ test "a join whose totals might not fit is refused" {
   var network = Network.found(date, [new_part("hub", none, Int.max_value())], [plug("a", "hub")])
   expect network.join(date, "b", "hub") fails :too_much_money
 }
+
+test "a household that leaves is bought out by the next to use its parts" {
+  var network = building()
+  date = day("2021-01-01")
+  network.leave(date, "c")
+  expect network.account("c")
+    == Account { household: "c", is_connected: false, paid: 21_000, refunded: 0 }
+  expect network.join(date, "d", "east").refunds
+    == amounts([("a", 2000), ("b", 2000), ("c", 12_000)])
+  expect network.join(date, "e", "west").charges["west"].refunds == amounts([("c", 9000)])
+}
+
+test "a household that moves pays only for the parts that are new to it" {
+  var network = building()
+  date = day("2021-01-01")
+  network.leave(date, "a")
+  expect network.join(date, "a", "west").refunds == amounts([("c", 4500)])
+}
+
+test "only a household that's connected can leave" {
+  var network = building()
+  network.leave(day("2021-02-01"), "a")
+  expect network.leave(day("2021-02-01"), each("a", "z")) fails :not_connected(_)
+  expect network.leave(day("2021-01-31"), "b") fails :out_of_order(_)
+}

@@ -7,6 +7,7 @@ pub type Problem =
   | repeated_part(Name)
   | missing_upstream(Name)
   | already_connected(Name)
+  | not_connected(Name)
   | life_too_long(Name)
   | nobody_to_pay(Name)
   | payments_dont_add_up(Name)
@@ -20,6 +21,7 @@ Problem is Shown {
       :repeated_part(part) => "there's already a part named {part}"
       :missing_upstream(part) => "{part} needs an upstream part, since only the first has none"
       :already_connected(household) => "{household} is already connected"
+      :not_connected(household) => "{household} isn't connected"
       :life_too_long(part) => "the life of {part} would end after the year 9999"
       :nobody_to_pay(part) => "nobody uses {part}, so paid_by has to say who paid for it"
       :payments_dont_add_up(part) => "the payments for {part} don't add up to its cost"
