@@ -119,9 +119,52 @@ pub fn Network.leave(edit self, date: Date, household: Name) {
 
   @check_date(date)
   at = @plugged_into(household) else fail Problem.not_connected(household)
-  for name in @tree.path_from(at) { @parts[name].release(household) }
+  path = @tree.path_from(at) catch _ { panic("a household is plugged into a part of the tree") }
+  for name in path {
+    invariant every other: Name { @paid_by(other) == (old self).paid_by(other) }
+    invariant every other: Name { @refunded_to(other) == (old self).refunded_to(other) }
+
+    @parts[name].release(household)
+  }
+
   @households[household] = none
   @today = date
+}
+
+// Replaces a part's equipment, and returns who pays what. The old equipment is written off.
+pub fn Network.replace(edit self, date: Date, name: Name, purchase: Purchase) -> Amounts {
+  claim if fails { identical(self, old self) }
+  claim if succeeds { result.values().sum() == purchase.cost }
+  claim if succeeds { @has_recorded(old self, result) }
+
+  @check_date(date)
+  users = (@parts.get(name) else fail Problem.unknown_part(name)).users()
+  equipment = purchase.equipment(name, date)
+  payments = purchase.payments(name, users)
+  @check_room_for(purchase.cost)
+
+  @parts[name].replace(equipment, payments)
+  @note_purchase(date, payments)
+  payments
+}
+
+// Extends the tree by one part, and returns who pays what. It has no users yet, so unless it's
+// free, the purchase has to say who pays. That may be a household that's about to join.
+pub fn Network.install(edit self, date: Date, new_part: NewPart) -> Amounts {
+  claim if fails { identical(self, old self) }
+  claim if succeeds { result.values().sum() == new_part.purchase.cost }
+  claim if succeeds { @has_recorded(old self, result) }
+
+  @check_date(date)
+  if @parts.has(new_part.name) { fail Problem.repeated_part(new_part.name) }
+  equipment = new_part.purchase.equipment(new_part.name, date)
+  payments = new_part.purchase.payments(new_part.name, [])
+  @check_room_for(equipment.cost)
+
+  @tree.add(new_part.name, new_part.upstream)
+  @parts[new_part.name] = Part.new(equipment, [], payments)
+  @note_purchase(date, payments)
+  payments
 }
 
 // The accounts of everyone who has joined or paid, in the order that they first did.
@@ -147,6 +190,14 @@ pub fn Network.account(self, household: Name) -> Account {
 pub spec fn Network.paid_by(self, household: Name) -> Int { total_paid(@parts, household) }
 
 pub spec fn Network.refunded_to(self, household: Name) -> Int { total_refunded(@parts, household) }
+
+// The accounts differ from the earlier ones by just these payments.
+pub spec fn Network.has_recorded(self, earlier: Network, payments: Amounts) -> Bool {
+  every name: Name {
+    @paid_by(name) == earlier.paid_by(name) + amount_for(payments, name)
+      and @refunded_to(name) == earlier.refunded_to(name)
+  }
+}
 
 // Returns none for a household that isn't connected.
 pub fn Network.plugged_into(self, household: Name) -> Name? { try @households.get(household) }

@@ -115,3 +115,42 @@ test "only a household that's connected can leave" {
   expect network.leave(day("2021-02-01"), each("a", "z")) fails :not_connected(_)
   expect network.leave(day("2021-01-31"), "b") fails :out_of_order(_)
 }
+
+test "a replacement is paid for by the part's users, and starts a new life" {
+  var network = building()
+  date = day("2023-06-01")
+  network.leave(date, "b")
+  expect network.replace(date, "router", Purchase { cost: 60_001, life_years: 5 })
+    == amounts([("a", 30_001), ("c", 30_000)])
+  expect network.join(date, "d", "router").refunds == amounts([("a", 10_000), ("c", 10_000)])
+}
+
+test "a newcomer who paid for their own cable isn't charged for it again" {
+  var network = building()
+  date = day("2021-01-01")
+  purchase = Purchase { cost: 5000, life_years: 18, paid_by: amounts([("d", 5000)]) }
+  _ = network.install(date, NewPart { name: "drop", upstream: "east", purchase })
+  settlement = network.join(date, "d", "drop")
+  expect settlement.charges.map((_, charge) => charge.fee) == [0, 4000, 9000]
+  expect network.account("d").paid == 18_000
+}
+
+test "a purchase that makes no sense is refused" {
+  var network = building()
+  date = day("2021-01-01")
+  purchase = Purchase { cost: 100, life_years: 1 }
+  network.leave(date, "c")
+  expect network.replace(date, "west", purchase) fails :nobody_to_pay("west")
+  expect network.replace(date, "roof", purchase) fails :unknown_part("roof")
+  expect network.replace(day("2020-12-31"), "east", purchase) fails :out_of_order(_)
+  expect network.replace(date, "east", Purchase {
+    ..purchase,
+    cost: Int.max_value(),
+  }) fails :too_much_money
+
+  expect network.install(date, new_part("drop", "east", 100)) fails :nobody_to_pay("drop")
+  expect network.install(date, new_part("west", "east", 0)) fails :repeated_part("west")
+  expect network.install(date, new_part("drop", "roof", 0)) fails :unknown_part("roof")
+  expect network.install(date, new_part("drop", none, 0)) fails :missing_upstream("drop")
+  expect network.install(day("2020-12-31"), new_part("drop", "east", 0)) fails :out_of_order(_)
+}

@@ -33,7 +33,7 @@ pub spec fn Charge.is_fair(self, part: Part, newcomer: Name, date: Date) -> Bool
 }
 
 pub fn Part.new(equipment: Equipment, users: [Name], payments: Amounts) -> Part {
-  require payments.values().sum() == equipment.cost
+  proved require payments.values().sum() == equipment.cost
   claim result.equipment == equipment and result.valued_on == equipment.installed
   claim every name: Name { result.paid_by(name) == amount_for(payments, name) }
   claim every name: Name { result.refunded_to(name) == 0 }
@@ -46,7 +46,7 @@ pub fn Part.new(equipment: Equipment, users: [Name], payments: Amounts) -> Part 
 
 // The stakes in the old equipment are written off.
 pub fn Part.replace(edit self, equipment: Equipment, payments: Amounts) {
-  require payments.values().sum() == equipment.cost
+  proved require payments.values().sum() == equipment.cost
   claim @equipment == equipment and @valued_on == equipment.installed
   claim every name: Name {
     @paid_by(name) == (old self).paid_by(name) + amount_for(payments, name)
