@@ -1,0 +1,104 @@
+// The committee's file, and how it's entered in the library's books.
+import json { Json }
+import time { Date }
+import ./cabling/equipment { Years }
+import ./cabling/money { Amounts, Name, Yen }
+import ./cabling/network { Account, Connection, Network, NewPart, Settlement }
+import ./cabling/problem { Problem }
+import ./cabling/purchase { Purchase }
+
+// `founders` gives the part that each founding household plugs into.
+pub data History is Json {
+  founded: Date,
+  parts: List<FirstPart>,
+  founders: Map<Name, Name>,
+  events: List<Event> = [],
+}
+
+pub data FirstPart { part: Name, upstream: Name?, cost: Yen, life_years: Years, paid_by: Amounts? }
+
+pub type Event = join(Join) | leave(Leave) | replace(Replace) | install(Install)
+
+pub Event is Json { tag = :member("event") }
+
+pub data Join { date: Date, household: Name, at: Name }
+pub data Leave { date: Date, household: Name }
+pub data Replace { date: Date, part: Name, cost: Yen, life_years: Years, paid_by: Amounts? }
+
+pub data Install {
+  date: Date,
+  part: Name,
+  upstream: Name,
+  cost: Yen,
+  life_years: Years,
+  paid_by: Amounts?,
+}
+
+// An event, with the money that it moved.
+pub type Entry =
+  | joined(Join, Settlement)
+  | left(Leave)
+  | replaced(Replace, Amounts)
+  | installed(Install, Amounts)
+
+pub data Books {
+  founded: Date,
+  opening: List<Account>,
+  entries: List<Entry>,
+  closing: List<Account>,
+}
+
+pub type Refusal = founding(Problem) | event(index: Int, Problem)
+
+Refusal is Shown {
+  fn text(self) -> Text {
+    match self {
+      :founding(problem) => "at the founding: {problem}"
+      :event(index, problem) => "events[{index}]: {problem}"
+    }
+  }
+}
+
+// A name that isn't known is refused, since a misspelled `paid_by` would bill the wrong people.
+pub fn read_history(source: [u8]) -> History { json.decode_strict<History>(source) }
+
+pub fn History.replay(self) -> Books {
+  var network = @found() catch problem { fail Refusal.founding(problem) }
+  opening = network.accounts()
+
+  var entries = List<Entry>()
+  for index, event in @events {
+    entry = enter(edit network, event) catch problem { fail Refusal.event(index, problem) }
+    entries.push(entry)
+  }
+
+  Books { founded: @founded, opening, entries, closing: network.accounts() }
+}
+
+fn History.found(self) -> Network {
+  new_parts = @parts.map(first => {
+    FirstPart { part, upstream, cost, life_years, paid_by } = first
+    NewPart { name: part, upstream, purchase: Purchase { cost, life_years, paid_by } }
+  })
+
+  Network.found(@founded, new_parts, @founders.map((household, at) => Connection { household, at }))
+}
+
+fn enter(edit network: Network, event: Event) -> Entry {
+  match event {
+    :join(join) => :joined(join, network.join(join.date, join.household, join.at))
+    :leave(leave) => {
+      network.leave(leave.date, leave.household)
+      :left(leave)
+    }
+    :replace(replacement) => {
+      Replace { date, part, cost, life_years, paid_by } = replacement
+      :replaced(replacement, network.replace(date, part, Purchase { cost, life_years, paid_by }))
+    }
+    :install(install) => {
+      Install { date, part, upstream, cost, life_years, paid_by } = install
+      purchase = Purchase { cost, life_years, paid_by }
+      :installed(install, network.install(date, NewPart { name: part, upstream, purchase }))
+    }
+  }
+}

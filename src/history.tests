@@ -1,0 +1,49 @@
+fn hub_with(events: Str) -> Text {
+  `{"founded": "2021-01-01", "parts": [{"part": "hub", "cost": 1200, "life_years": 10}], `
+    + `"founders": {"a": "hub", "b": "hub"}, "events": [`
+    + events
+    + `]}`
+}
+
+const c_joins = `{"date": "2021-01-01", "event": "join", "household": "c", "at": "hub"}`
+
+test "each kind of event is entered" {
+  events = [
+    c_joins,
+    `{"date": "2021-02-01", "event": "leave", "household": "a"}`,
+    `{"date": "2021-03-01", "event": "replace", "part": "hub", "cost": 50, "life_years": 5}`,
+    `{"date": "2021-04-01", "event": "install", "part": "drop", "upstream": "hub", "cost": 7, `
+      + `"life_years": 5, "paid_by": {"d": 7}}`,
+  ]
+  books = read_history(hub_with(events.join(","))).replay()
+  expect books.opening.map(account => account.paid) == [600, 600]
+  expect books.closing.map(account => (account.is_connected, account.paid, account.refunded))
+    == [(false, 600, 200), (true, 625, 200), (true, 425, 0), (false, 7, 0)]
+}
+
+test "a refusal says which event it's about" {
+  expect read_history(hub_with("{c_joins},{c_joins}")).replay() fails :event(
+    1,
+    :already_connected("c"),
+  )
+  expect read_history(hub_with("").replace(`"b": "hub"`, `"b": "roof"`)).replay() fails :founding(
+    :unknown_part("roof")
+  )
+}
+
+test "a file with a bad value or a misspelled field is refused" {
+  (right, wrong) = each(
+    ("1200", "-1"),
+    ("1200", "1200.5"),
+    ("1200", "9223372036854775808"),
+    (`"life_years": 10`, `"life_years": 0`),
+    (`"life_years": 10`, `"life_years": 10, "payed_by": {"a": 1200}`),
+    (`"b": "hub"`, `"a": "hub"`),
+    (`"b": "hub"`, `" ": "hub"`),
+    (`"c"`, `""`),
+    (`"at"`, `"price": 1, "at"`),
+    ("2021-01-01", "2021-02-29"),
+    ("join", "merge"),
+  )
+  expect read_history(hub_with(c_joins).replace(right, wrong)) fails json.Error { .. }
+}
