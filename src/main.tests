@@ -1,0 +1,49 @@
+// These tests run the real main on a simulated machine.
+import server/scenarios { CommandResult, run_command }
+
+const example: Str = embed "../examples/sakura-heights.json"
+const expected: Str = embed "../examples/sakura-heights.txt"
+
+fn with_tool(scene: fn()) {
+  scenarios.run(main, autostart: false, files: [("history.json", example)], scene)
+}
+
+fn refusal(message: Str) -> CommandResult {
+  CommandResult { exit_code: 1, stderr: "latecomers: {message}\n" }
+}
+
+test "the example's statement, from a file or from standard input" with scenarios {
+  with_tool(() => {
+    expect run_command("history.json") == CommandResult { stdout: expected }
+    expect run_command("-", input: example) == CommandResult { stdout: expected }
+  })
+}
+
+test "a mistake is pointed out, and no statement is printed" with scenarios {
+  with_tool(() => {
+    expect run_command("-", input: example.replace("2024-04-10", "2020-01-01"))
+      == refusal("events[2]: it's dated before an earlier entry, of 2024-03-20")
+    expect run_command("-", input: example.replace(`"105": 8000`, `"105": 800`))
+      == refusal("events[3]: the payments for drop-105 don't add up to its cost")
+    expect run_command("-", input: example.replace(`"upstream": "riser-3"`, `"upstream": "roof"`))
+      == refusal("at the founding: no part named roof has been listed so far")
+    expect run_command("-", input: example.replace(`"305"`, `" "`))
+      == refusal(`"events[0].household": can't be blank`)
+  })
+}
+
+test "a file that can't be read" with scenarios {
+  with_tool(() => {
+    expect run_command("x")
+      == CommandResult { exit_code: 2, stderr: "latecomers: \"x\": no such file or folder\n" }
+  })
+}
+
+test "Japanese names line up, and a name can't forge a line" with scenarios {
+  with_tool(() => {
+    renamed = example.replace(`"101"`, `"山田"`).replace(`"305"`, `"x\nforged"`)
+    output = run_command("-", input: renamed).stdout
+    expect output.contains("  山田     ¥14,000\n  102      ¥14,000\n")
+    expect output.contains("forged joins") and not output.contains("\nforged")
+  })
+}

@@ -1,0 +1,84 @@
+// Lays out the books for people to read.
+import printf
+import unicode { Align }
+import ./cabling/money { Amounts, Yen }
+import ./cabling/network { Account, Settlement }
+import ./history { Books, Entry }
+
+pub fn statement(books: Books) -> Text {
+  opening = Map.of(books.opening, account => (account.household, account.paid))
+  var sections: List<Text> = [
+    heading("{books.founded}  The network is founded for {total(opening)}")
+      + amounts("Paid by", opening),
+  ]
+  for entry in books.entries { sections.push(describe(entry)) }
+  sections.push(heading("Accounts") + accounts(books.closing))
+  sections.join("\n")
+}
+
+fn describe(entry: Entry) -> Text {
+  match entry {
+    :joined(join, settlement) => heading(
+      "{join.date}  {join.household} joins at {join.at} for {yen(settlement.fee)}"
+    )
+      + charges(settlement)
+      + amounts("Refund to", settlement.refunds)
+    :left(leave) => heading("{leave.date}  {leave.household} leaves")
+    :replaced(replacement, payments) => heading(
+      "{replacement.date}  {replacement.part} is replaced for {total(payments)}"
+    ) + amounts("Paid by", payments)
+    :installed(install, payments) => heading(
+      "{install.date}  {install.part} is installed for {total(payments)}"
+    ) + amounts("Paid by", payments)
+  }
+}
+
+fn charges(settlement: Settlement) -> Text {
+  rows = settlement.charges.map((part, charge) => {
+    cells([part, yen(charge.value), charge.users.with_commas(), yen(charge.fee)])
+  })
+
+  columns(["Part", "Value", "Users", "Fee"], rows)
+}
+
+fn amounts(title: Str, by_household: Amounts) -> Text {
+  columns([title, "Amount"], by_household.map((household, amount) => cells([
+    household,
+    yen(amount),
+  ])))
+}
+
+fn accounts(all: [Account]) -> Text {
+  rows = all.map(account => {
+    Account { household, is_connected, paid, refunded } = account
+    cells([
+      household,
+      yen(paid),
+      yen(refunded),
+      yen(paid - refunded),
+      if is_connected { "yes" } else { "no" },
+    ])
+  })
+
+  columns(["Household", "Paid", "Refunded", "Net cost", "Connected"], rows)
+}
+
+// A name from the file mustn't be able to forge a line or drive the terminal. Tables see to that
+// too.
+fn heading(text: Str) -> Text { printf.replace_control_chars(text) + "\n" }
+
+// An indented table after a blank line, whose first column is names. It's left out if it has no
+// rows.
+fn columns(titles: [Str], rows: [List<Text>]) -> Text {
+  if rows.is_empty() { return "" }
+  var lines: List<List<Text>> = [cells(titles)]
+  lines.extend(rows)
+  alignments = List.filled_by(titles.size, at => if at == 0 { Align.left } else { Align.right })
+  "\n" + unicode.format_table(lines, alignments).lines().map(line => "  {line}\n").join("")
+}
+
+fn cells(texts: [Str]) -> List<Text> { texts.map(text => "{text}") }
+
+fn total(payments: Amounts) -> Text { yen(payments.values().sum(amount => Int(amount))) }
+
+fn yen(amount: Yen) -> Text { "¥{amount.with_commas()}" }
