@@ -1,0 +1,85 @@
+#!/usr/bin/env python3
+# Runs a long history of a large building through the built program, $PROGRAM, and checks the rules
+# against the statement that it prints. An argument sets the number of events.
+import datetime
+import json
+import os
+import random
+import subprocess
+import sys
+from collections import Counter
+
+FLOORS = 40
+event_count = int(sys.argv[1]) if len(sys.argv) > 1 else 1500
+rng = random.Random(1)
+
+
+def purchase():
+    return {"cost": rng.randrange(1, 3_000_000), "life_years": rng.randrange(1, 20)}
+
+
+# Each floor has a switch, and a length of riser that continues the one below.
+upstream = {"router": None}
+for floor in range(FLOORS):
+    upstream[f"riser-{floor}"] = f"riser-{floor - 1}" if floor else "router"
+    upstream[f"switch-{floor}"] = f"riser-{floor}"
+
+founded = datetime.date(2000, 1, 1)
+founders = {f"founder-{floor}": f"switch-{floor}" for floor in range(FLOORS)}
+parts = [{"part": part, "upstream": above, **purchase()} for part, above in upstream.items()]
+
+events, connected, gone = [], [], []
+for number in range(event_count):
+    date = str(founded + datetime.timedelta(days=number * 9000 // event_count))
+    roll = rng.random()
+    if roll < 0.05:
+        events.append({"date": date, "event": "replace", "part": rng.choice(list(upstream)), **purchase()})
+    elif roll < 0.25 and connected:
+        gone.append(connected.pop(rng.randrange(len(connected))))
+        events.append({"date": date, "event": "leave", "household": gone[-1]})
+    else:
+        connected.append(gone.pop(rng.randrange(len(gone))) if roll < 0.3 and gone else f"h{number}")
+        at = f"switch-{rng.randrange(FLOORS)}"
+        events.append({"date": date, "event": "join", "household": connected[-1], "at": at})
+
+with open("history.json", "w") as file:
+    json.dump({"founded": str(founded), "parts": parts, "founders": founders, "events": events}, file)
+output = subprocess.run([os.environ["PROGRAM"], "history.json"], check=True, stdout=subprocess.PIPE)
+
+
+def yen(cell):
+    return int(cell.lstrip("¥").replace(",", ""))
+
+
+def path_from(part):
+    return [part] + path_from(upstream[part]) if part else []
+
+
+# Each section is a heading's words and its tables, which are found by their first title.
+sections = []
+for block in output.stdout.decode().split("\n\n"):
+    rows = [line.split() for line in block.splitlines()]
+    if block.startswith(" "):
+        sections[-1][1][rows[0][0]] = rows[1:]
+    else:
+        sections.append((rows[0], {}))
+assert len(sections) == len(events) + 2
+
+paid, refunded = Counter(), Counter()
+for event, (heading, tables) in zip([{"event": "found"}] + events, sections):
+    for household, amount in tables.get("Paid", []):
+        paid[household] += yen(amount)
+    if event["event"] != "join":
+        continue
+    fee, charges, refunds = yen(heading[-1]), tables["Part"], tables.get("Refund", [])
+    assert [row[0] for row in charges] == path_from(event["at"]), heading
+    assert all(yen(share) * int(users.replace(",", "")) <= yen(value) for _, value, users, share in charges), heading
+    assert fee == sum(yen(row[3]) for row in charges) == sum(yen(row[1]) for row in refunds), heading
+    paid[event["household"]] += fee
+    for household, amount in refunds:
+        refunded[household] += yen(amount)
+        assert refunded[household] <= paid[household], heading
+
+accounts = {row[0]: (yen(row[1]), yen(row[2])) for row in sections[-1][1]["Household"]}
+assert accounts == {household: (paid[household], refunded[household]) for household in paid}
+assert sum(refunded.values()) > 0
