@@ -34,19 +34,13 @@ pub data Install {
   paid_by: Amounts?,
 }
 
-// An event, with the money that it moved.
+// Something that happened, with the money that it moved.
 pub type Entry =
+  | founded(Date, Amounts)
   | joined(Join, Settlement)
   | left(Leave)
   | replaced(Replace, Amounts)
   | installed(Install, Amounts)
-
-pub data Books {
-  founded: Date,
-  opening: List<Account>,
-  entries: List<Entry>,
-  closing: List<Account>,
-}
 
 pub type Refusal = founding(Problem) | event(index: Int, Problem)
 
@@ -62,17 +56,20 @@ Refusal is Shown {
 // A name that isn't known is refused, since a misspelled `paid_by` would bill the wrong people.
 pub fn read_history(source: [u8]) -> History { json.decode_strict<History>(source) }
 
-pub fn History.replay(self) -> Books {
+// Passes each entry to `record` as it's made, and returns the closing accounts. The entries aren't
+// kept, since a join's has a refund for every user of every part on its path.
+pub fn History.replay(self, record: fn(Entry)) -> List<Account> {
   var network = @found() catch problem { fail Refusal.founding(problem) }
-  opening = network.accounts()
+  record(
+    :founded(@founded, Map.of(network.accounts(), account => (account.household, account.paid)))
+  )
 
-  var entries = List<Entry>()
   for index, event in @events {
     entry = enter(edit network, event) catch problem { fail Refusal.event(index, problem) }
-    entries.push(entry)
+    record(entry)
   }
 
-  Books { founded: @founded, opening, entries, closing: network.accounts() }
+  network.accounts()
 }
 
 fn History.found(self) -> Network {

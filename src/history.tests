@@ -15,20 +15,20 @@ test "each kind of event is entered" {
     `{"date": "2021-04-01", "event": "install", "part": "drop", "upstream": "hub", "cost": 7, `
       + `"life_years": 5, "paid_by": {"d": 7}}`,
   ]
-  books = read_history(hub_with(events.join(","))).replay()
-  expect books.opening.map(account => account.paid) == [600, 600]
-  expect books.closing.map(account => (account.is_connected, account.paid, account.refunded))
+  var entries = List<Entry>()
+  closing = read_history(hub_with(events.join(","))).replay(entry => entries.push(entry))
+  expect entries.size == 5 and entries[0] is :founded(_, paid) and paid.values() == [600, 600]
+  expect closing.map(account => (account.is_connected, account.paid, account.refunded))
     == [(false, 600, 200), (true, 625, 200), (true, 425, 0), (false, 7, 0)]
 }
 
 test "a refusal says which event it's about" {
-  expect read_history(hub_with("{c_joins},{c_joins}")).replay() fails :event(
+  expect read_history(hub_with("{c_joins},{c_joins}")).replay(_ => {}) fails :event(
     1,
     :already_connected("c"),
   )
-  expect read_history(hub_with("").replace(`"b": "hub"`, `"b": "roof"`)).replay() fails :founding(
-    :unknown_part("roof")
-  )
+  expect read_history(hub_with("").replace(`"b": "hub"`, `"b": "roof"`))
+    .replay(_ => {}) fails :founding(:unknown_part("roof"))
 }
 
 test "a file with a bad value or a misspelled field is refused" {

@@ -17,8 +17,8 @@ Options is cli.Cli { file as "FILE" }
 fn main() -> u8 {
   options = cli.read<Options>("latecomers") catch e { return cli.report(e) }
   source = io.reader_or_stdin(options.file.path()).read_all() catch e { return report(2, "{e}") }
-  books = read_history(source).replay() catch e { return report(1, "{e}") }
-  io.write_stdout(statement(books)) catch e { return report(3, "the output is incomplete: {e}") }
+  text = statement(read_history(source)) catch e { return report(1, "{e}") }
+  io.write_stdout(text) catch e { return report(3, "the output is incomplete: {e}") }
   0
 }
 

@@ -3,21 +3,18 @@ import printf
 import unicode { Align }
 import ./cabling/money { Amounts, Yen }
 import ./cabling/network { Account, Settlement }
-import ./history { Books, Entry }
+import ./history { Entry, History }
 
-pub fn statement(books: Books) -> Text {
-  opening = Map.of(books.opening, account => (account.household, account.paid))
-  var sections: List<Text> = [
-    heading("{books.founded}  The network is founded for {total(opening)}")
-      + amounts("Paid by", opening),
-  ]
-  for entry in books.entries { sections.push(describe(entry)) }
-  sections.push(heading("Accounts") + accounts(books.closing))
-  sections.join("\n")
+pub fn statement(history: History) -> Text {
+  var text = ""
+  closing = history.replay(entry => text.add(describe(entry) + "\n"))
+  text + heading("Accounts") + accounts(closing)
 }
 
 fn describe(entry: Entry) -> Text {
   match entry {
+    :founded(date, payments) =>
+      heading("{date}  The network is founded for {total(payments)}") + amounts("Paid by", payments)
     :joined(join, settlement) => heading(
       "{join.date}  {join.household} joins at {join.at} for {yen(settlement.fee)}"
     )
