@@ -16,3 +16,17 @@ SPEC.md is silent on these. Each has the answer that the program gives today.
 4. Nobody gets back more than they put in.
 5. Fully depreciated equipment costs nothing.
 6. An entry that's refused changes nobody's account.
+
+## Other rules
+- A part's value and a newcomer's share of it are both rounded down, so earlier users keep the odd yen. Neighbors in the same position can differ by a yen for each part.
+- Any other amount is divided by largest remainder. A tie goes to whoever first used or paid for the part.
+- Within each of the two groups that a fee refunds, it's divided in proportion to what each is owed.
+- A user who holds less than an equal share isn't billed for the difference when someone joins or leaves.
+- A stake that a newcomer already has counts toward their share, so a household that returns, moves or bought its own cable doesn't pay twice. If it's more than a share, later newcomers refund the rest.
+- Anyone may be named in `paid_by`, even if they never connect. They're refunded as a household that has left would be.
+- Entries on the same day take effect in the order given. One that's dated before the previous entry is refused, since it would change fees that are already settled.
+- A life is a whole number of years, at least 1, and has to end by the year 9999. One that begins on February 29 ends on February 28 in a common year.
+- Names can't be blank, and are compared exactly, so `101` and `１０１` are different households. A new family in an old flat needs a new name, or it inherits the old one's stakes.
+- The tree only grows, at its ends. A part can't be moved or removed.
+- An entry is refused if all the money ever paid might then pass 2^63 − 1 yen. For a join, that counts the whole value of its path.
+- The command refuses a field that it doesn't know, and prints no statement unless it accepts the whole history.

@@ -1,4 +1,91 @@
 # Latecomers to Shared Cabling
 
 A library that charges households joining a resident-funded network for the equipment they share,
-and refunds the neighbors who paid for it. It's in src/cabling/.
+and refunds the neighbors who paid for it. It comes with a small command.
+
+When a household joins, each cable and switch on its path to the outside line is valued as of that
+day, and divided equally among its users. The newcomer pays their share of each, and all of that
+money goes back to earlier contributors. NOTES.md has the choices that the committee should confirm,
+such as what happens to a household that leaves.
+
+## The command
+
+    stet build
+    tmp/main examples/sakura-heights.json
+
+That file is the history of a building with twelve founders, and shows every field. The command
+prints who pays what at each event, and then everyone's account (examples/sakura-heights.txt):
+
+    2024-04-10  205 joins at switch-2 for ¥13,014
+
+      Part        Value  Users     Fee
+      switch-2  ¥16,738      4  ¥4,184
+      riser-2   ¥53,242      9  ¥5,915
+      router    ¥37,905     13  ¥2,915
+
+      Refund to   Amount
+      202        ¥13,014
+
+| Field | What it holds |
+|-|-|
+| `founded` | The day that the first parts were installed |
+| `parts` | Each one's name (`part`), `cost` in yen, `life_years`, and the part that's `upstream` of it, which is listed earlier. The first meets the outside line, and has no `upstream` |
+| `founders` | The part that each founding household plugs into |
+| `events` | In date order, each with a `date` and one of the kinds below as its `event` |
+
+| Event | Its fields |
+|-|-|
+| `join` | `household`, and the part that it plugs in `at` |
+| `leave` | `household` |
+| `replace` | `part`, `cost`, `life_years` |
+| `install` | `part`, `upstream`, `cost`, `life_years`, for a new branch of the tree |
+
+A part's users pay its cost equally. To say otherwise, put `"paid_by": {"101": 5000, "102": 3000}`
+beside the `cost`. A part that nobody uses yet needs that, unless it's free.
+
+Give `-` as the file to read standard input. The exit code is 1 for a mistake in the history, 2 for
+a wrong command line or a file that can't be read, and 3 if the output couldn't be written.
+
+## The library
+
+It's the folder src/cabling/, which uses no files, clock or network. Start from network.stet, whose
+`Network` has `found`, `join`, `leave`, `replace`, `install` and `accounts`. This is
+examples/demo.stet:
+
+```stet
+import time { Date }
+import /src/cabling/network { Connection, Network, NewPart }
+import /src/cabling/purchase { Purchase }
+
+fn main() {
+  router = NewPart { name: "router", purchase: Purchase { cost: 60_000, life_years: 5 } }
+  var network = Network.found(
+    Date { year: 2021, month: 4, day: 1 },
+    [router],
+    [Connection { household: "101", at: "router" }, Connection { household: "102", at: "router" }],
+  )
+
+  settlement = network.join(Date { year: 2023, month: 4, day: 1 }, "103", "router")
+  Console.print("103 pays ¥{settlement.fee}")  // ¥12004
+  for household, refund in settlement.refunds { Console.print("{household} gets ¥{refund}") }
+}
+```
+
+## What's proved, and what isn't
+
+These are proved of the library, for every call that returns:
+
+- A joining fee is the sum of one charge for each part on the newcomer's path, and nothing else.
+- No charge is more than the part's value that day, divided by its users. For someone who has never
+  paid toward the part, it's exactly that, rounded down. Counting the users is only tested.
+- Each joining fee equals the refunds it funds, in whole yen, and none goes to the newcomer.
+- Nobody's account shows more refunded than paid. Each join, replacement and installation changes
+  the accounts by just the amounts that it returns, and a departure moves no money.
+- A part's value never rises as it ages, and it costs nothing from the day that its life ends.
+- A join, departure, replacement or installation that's refused changes nothing.
+
+The rest is only tested. A slow model, run on generated histories, checks which contributor gets how
+much of a fee, who pays for a purchase, and that the tree, costs and lives are recorded as given.
+Examples check the reading of the file and the printed statement, and test/large.py checks the rules
+on the statement of a 40-floor building with 1,500 events. That the library doesn't panic isn't
+proved: its indexes, sums and preconditions are checked at run time.
