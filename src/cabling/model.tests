@@ -1,9 +1,10 @@
 // Runs generated histories through the library and through a slow model, which follows the words of
 // README.md and NOTES.md and shares no code with it.
+import arrays
 import time { Date }
 import ./helpers { day }
 import ./money { Amounts }
-import ./network { Connection, Network, NewPart }
+import ./network { Account, Connection, Network, NewPart }
 import ./purchase { Purchase }
 
 // With so few households, steps often name the same one.
@@ -11,17 +12,38 @@ type Who = a | b | c | d | e | f
 type Life = Int where 1 <= it <= 3
 type Days = Int where 0 <= it <= 400
 
-// A u8 picks one of the parts so far. A payer pays the whole cost.
+// A part's users share its cost, or the committee lists who paid how much.
+type Bill = split(cost: u32) | listed(Map<Who, u32>)
+data Order { bill: Bill, life: Life }
+
+// A u8 picks one of the parts so far.
 type Step =
   | wait(Days)
   | join(Who, at: u8)
   | leave(Who)
-  | replace(part: u8, cost: u32, Life, payer: Who?)
-  | install(upstream: u8, cost: u32, Life, payer: Who)
+  | replace(part: u8, Order)
+  | install(upstream: u8, Order)
+
+type Branches = List<(u8, Order)> where it.size <= 4
+data Founding { root: Order, branches: Branches, founders: Map<Who, u8> }
 
 data Stake { who: Who, yen: Int }
 data ModelPart { upstream: Int?, cost: Int, installed: Date, life: Int, stakes: List<Stake> }
-data Model { parts: List<ModelPart>, plugs: Map<Who, Int>, today: Date }
+data ModelAccount { paid: Int = 0, refunded: Int = 0 }
+
+data Model {
+  parts: List<ModelPart> = [],
+  plugs: Map<Who, Int> = Map(),
+  accounts: Map<Who, ModelAccount> = Map(),
+  today: Date,
+}
+
+fn Bill.cost(self) -> Int {
+  match self {
+    :split(cost) => cost
+    :listed(payers) => payers.values().sum(yen => Int(yen))
+  }
+}
 
 // Hands out the odd yen one at a time, to whoever is furthest below their exact share.
 fn split(amount: Int, weights: [Int]) -> List<Int> {
@@ -45,6 +67,8 @@ fn Model.is_user(self, who: Who, part: Int) -> Bool {
   @plugs.get(who) is some(at) and @path(at).has(part)
 }
 
+fn Model.user_count(self, part: Int) -> Int { Who.all.count(who => @is_user(who, part)) }
+
 fn Model.value(self, part: Int) -> Int {
   ModelPart { cost, installed, life, .. } = @parts[part]
   end = Date.of(installed.year + life, installed.month, installed.day)
@@ -53,34 +77,50 @@ fn Model.value(self, part: Int) -> Int {
   cost * max(time.days_between(@today, end), 0) / time.days_between(installed, end)
 }
 
+fn Model.account(edit self, who: Who) -> edit ModelAccount {
+  @accounts.get_or_insert(who, ModelAccount {})
+}
+
+// Adds a part that has no equipment yet.
+fn Model.extend(edit self, upstream: Int?) {
+  @parts.push(ModelPart { upstream, cost: 0, installed: @today, life: 1, stakes: [] })
+}
+
 fn Model.seat(edit self, who: Who, part: Int) -> Int {
   if @parts[part].stakes.find_where(stake => stake.who == who) is some(at) { return at }
   @parts[part].stakes.push(Stake { who, yen: 0 })
   @parts[part].stakes.size - 1
 }
 
-fn Model.buy(edit self, part: Int, cost: Int, life: Int, payer: Who?) -> Map<Text, Int> {
-  if payer is some(who) { _ = @seat(who, part) }
-  var stakes = copy @parts[part].stakes, payments = Map<Text, Int>()
-  pays = stakes.map(stake => if payer is some(who) {
-    stake.who == who
-  } else {
-    @is_user(stake.who, part)
-  })
+fn Model.lacks_payers(self, part: Int, order: Order) -> Bool {
+  order.bill is :split(cost) and cost > 0 and @user_count(part) == 0
+}
 
-  for at, yen in split(cost, pays.map(is_paying => if is_paying { 1 } else { 0 })) {
-    stakes[at].yen = yen
-    if pays[at] { payments[stakes[at].who.name] = yen }
+fn Model.buy(edit self, part: Int, order: Order) -> Map<Text, Int> {
+  var payers = List<Who>(), amounts = List<Int>()
+  match order.bill {
+    :split(cost) => {
+      payers = @parts[part].stakes.map(stake => stake.who).filter(who => @is_user(who, part))
+      amounts = split(cost, List.filled(payers.size, 1))
+    }
+    :listed(listed) => {
+      payers = listed.keys()
+      amounts = listed.values().map(yen => Int(yen))
+    }
   }
 
-  @parts[part] = ModelPart {
-    upstream: @parts[part].upstream,
-    cost,
-    installed: @today,
-    life,
-    stakes,
+  var payments = Map<Text, Int>()
+  for edit stake in @parts[part].stakes { stake.yen = 0 }
+  for at, who in payers {
+    seat = @seat(who, part)
+    @parts[part].stakes[seat].yen = amounts[at]
+    @account(who).paid += amounts[at]
+    payments[who.name] = amounts[at]
   }
 
+  @parts[part].cost = order.bill.cost()
+  @parts[part].installed = @today
+  @parts[part].life = order.life
   payments
 }
 
@@ -90,7 +130,7 @@ fn Model.charge(edit self, who: Who, part: Int, edit refunds: Map<Text, Int>) ->
   holders = @parts[part].stakes.map(stake => stake.who)
   value = @value(part)
   held = split(value, @parts[part].stakes.map(stake => stake.yen))
-  share = value / (Who.all.count(other => @is_user(other, part)) + 1)
+  share = value / (@user_count(part) + 1)
   fee = max(share - held[seat], 0)
 
   fair = split(value - share, holders.map(other => if @is_user(other, part) { 1 } else { 0 }))
@@ -104,7 +144,9 @@ fn Model.charge(edit self, who: Who, part: Int, edit refunds: Map<Text, Int>) ->
     for at, yen in split(min(fee - back.sum(), owed.sum()), owed) { back[at] += yen }
   }
 
+  @account(who).paid += fee
   for at, holder in holders {
+    @account(holder).refunded += back[at]
     @parts[part].stakes[at].yen = held[at] - back[at] + if at == seat { fee } else { 0 }
     if back[at] > 0 { refunds.get_or_insert(holder.name, 0) += back[at] }
   }
@@ -116,32 +158,58 @@ fn plain(amounts: Amounts) -> Map<Text, Int> {
   Map.of(amounts.entry_list(), entry => ("{entry.key}", Int(entry.value)))
 }
 
-fn purchase_by(payer: Who?, cost: u32, life: Life) -> Purchase {
-  who = payer else return Purchase { cost, life_years: life }
+fn Order.purchase(self) -> Purchase {
+  purchase = Purchase { cost: @bill.cost(), life_years: @life }
+  :listed(payers) = @bill else return purchase
   var paid_by = Amounts()
-  paid_by[who.name] = cost
-  Purchase { cost, life_years: life, paid_by }
+  for who, yen in payers { paid_by[who.name] = yen }
+  Purchase { ..purchase, paid_by }
 }
 
 // Part 0 meets the outside line. a and b are on part 1, and c is on part 2.
-fn found_both(costs: [u32; 3]) -> (Network, Model) {
-  today = day("2020-02-29")
-  plugs = Map<Who, Int>.of_pairs([(:a, 1), (:b, 1), (:c, 2)])
-  var model = Model { parts: [], plugs, today }, new_parts = List<NewPart>()
-  for at in 0..3 {
-    upstream: Int? = if at == 0 { none } else { 0 }
-    model.parts.push(ModelPart { upstream, cost: 0, installed: today, life: 1, stakes: [] })
-    purchase = purchase_by(none, costs[at], 3 - at)
-    new_parts.push(NewPart { name: "{at}", upstream: if at == 0 { none } else { "0" }, purchase })
+fn small_building(bills: [Bill; 3]) -> Founding {
+  Founding {
+    root: Order { bill: bills[0], life: 3 },
+    branches: [(0, Order { bill: bills[1], life: 2 }), (0, Order { bill: bills[2], life: 1 })],
+    founders: Map.of_pairs([(:a, 1), (:b, 1), (:c, 2)]),
+  }
+}
+
+// Returns none if the founding is rightly refused.
+fn found_both(founding: Founding) -> (Network, Model)? {
+  var model = Model { today: day("2020-02-29") }, orders: List<Order> = [founding.root]
+  var new_parts: List<NewPart> = [NewPart { name: "0", purchase: founding.root.purchase() }]
+  model.extend(none)
+  for (pick, order) in founding.branches {
+    upstream = Int(pick) % orders.size
+    model.extend(upstream)
+    new_parts.push(NewPart {
+      name: "{orders.size}",
+      upstream: "{upstream}",
+      purchase: order.purchase(),
+    })
+
+    orders.push(order)
   }
 
-  for who, at in plugs {
+  for who, pick in founding.founders {
+    at = Int(pick) % orders.size
+    model.plugs[who] = at
+    model.accounts[who] = ModelAccount {}
     for part in model.path(at) { _ = model.seat(who, part) }
   }
 
-  for at in 0..3 { _ = model.buy(at, costs[at], 3 - at, none) }
-  founders = plugs.map((who, at) => Connection { household: who.name, at: "{at}" })
-  (Network.found(today, new_parts, founders), model)
+  founders = model.plugs.map((who, at) => Connection { household: who.name, at: "{at}" })
+  for part, order in orders {
+    if model.lacks_payers(part, order) {
+      expect Network.found(model.today, new_parts, founders) fails :nobody_to_pay(_)
+      return none
+    }
+
+    _ = model.buy(part, order)
+  }
+
+  (Network.found(model.today, new_parts, founders), model)
 }
 
 fn take_step(edit network: Network, edit model: Model, step: Step) {
@@ -156,10 +224,21 @@ fn take_step(edit network: Network, edit model: Model, step: Step) {
       }
 
       var refunds = Map<Text, Int>()
-      fees = model.path(at).map(part => ("{part}", model.charge(who, part, edit refunds)))
+      charges = model.path(at).map(part => {
+        (
+          "{part}",
+          model.value(part),
+          model.user_count(part) + 1,
+          model.charge(who, part, edit refunds),
+        )
+      })
+
       model.plugs[who] = at
       settlement = network.join(date, who.name, "{at}")
-      expect settlement.charges.map((part, charge) => ("{part}", Int(charge.fee))) == fees
+      expect settlement.charges.map((part, charge) => {
+        ("{part}", Int(charge.value), Int(charge.users), Int(charge.fee))
+      }) == charges
+
       expect plain(settlement.refunds) == refunds
     }
     :leave(who) => if model.plugs.swap_remove(who) is none {
@@ -167,37 +246,60 @@ fn take_step(edit network: Network, edit model: Model, step: Step) {
     } else {
       network.leave(date, who.name)
     }
-    :replace(pick, cost, life, payer) => {
+    :replace(pick, order) => {
       part = Int(pick) % model.parts.size
-      purchase = purchase_by(payer, cost, life)
-      if cost > 0 and payer is none and not Who.all.any(who => model.is_user(who, part)) {
-        expect network.replace(date, "{part}", purchase) fails :nobody_to_pay(_)
+      if model.lacks_payers(part, order) {
+        expect network.replace(date, "{part}", order.purchase()) fails :nobody_to_pay(_)
         return
       }
 
-      expect plain(network.replace(date, "{part}", purchase)) == model.buy(part, cost, life, payer)
+      expect plain(network.replace(date, "{part}", order.purchase())) == model.buy(part, order)
     }
-    :install(pick, cost, life, payer) => {
+    :install(pick, order) => {
       part = model.parts.size
       upstream = Int(pick) % part
-      model.parts.push(ModelPart { upstream, cost: 0, installed: date, life: 1, stakes: [] })
-      purchase = purchase_by(payer, cost, life)
-      payments = network.install(date, NewPart { name: "{part}", upstream: "{upstream}", purchase })
-      expect plain(payments) == model.buy(part, cost, life, payer)
+      new_part = NewPart { name: "{part}", upstream: "{upstream}", purchase: order.purchase() }
+      if model.lacks_payers(part, order) {
+        expect network.install(date, new_part) fails :nobody_to_pay(_)
+        return
+      }
+
+      model.extend(upstream)
+      expect plain(network.install(date, new_part)) == model.buy(part, order)
     }
   }
 }
 
-test "every fee, refund and payment matches the model" (costs: [u32; 3], steps: List<Step>) {
-  var (network, model) = found_both(costs)
+fn expect_same_accounts(network: Network, model: Model) {
+  expect network.accounts() == model.accounts.map((who, account) => Account {
+    household: who.name,
+    is_connected: model.plugs.has(who),
+    paid: account.paid,
+    refunded: account.refunded,
+  })
+
+  for who in Who.all {
+    expect network.account(who.name).is_connected == model.plugs.has(who)
+  }
+
+  for account in network.accounts() { expect account.refunded <= account.paid }
+}
+
+fn compare_history(founding: Founding, steps: [Step]) {
+  var (network, model) = found_both(founding) else return
+  expect_same_accounts(network, model)
   for step in steps {
     take_step(edit network, edit model, step)
-    for who in Who.all {
-      expect network.account(who.name).is_connected == model.plugs.has(who)
-    }
-
-    for account in network.accounts() { expect account.refunded <= account.paid }
+    expect_same_accounts(network, model)
   }
+}
+
+test "every fee, refund and payment matches the model" (bills: [Bill; 3], steps: List<Step>) {
+  compare_history(small_building(bills), steps)
+}
+
+test "so they do for any tree and founders" (founding: Founding, steps: List<Step>) {
+  compare_history(founding, steps)
 }
 
 test "after an equal founding, households that join on one day bear the same cost" (
@@ -205,7 +307,8 @@ test "after an equal founding, households that join on one day bear the same cos
   days: Days,
   leavers: List<Who>,
 ) {
-  var (network, model) = found_both(costs)
+  founding = small_building(arrays.map(costs, cost => Bill.split(cost)))
+  var (network, model) = found_both(founding) else panic("every part has a user")
   take_step(edit network, edit model, :wait(days))
   for who in leavers { take_step(edit network, edit model, :leave(who)) }
   for newcomer in ["x", "y", "z"] { _ = network.join(model.today, newcomer, "1") }

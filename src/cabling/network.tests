@@ -37,6 +37,23 @@ test "a payer who isn't connected has an account too" {
   ]
 }
 
+test "founders who split the whole bill are refunded for parts that they don't use" {
+  date = day("2021-01-01")
+  halves = Purchase { cost: 6000, life_years: 5, paid_by: amounts([("a", 3000), ("b", 3000)]) }
+  var network = Network.found(
+    date,
+    [
+      NewPart { name: "router", purchase: halves },
+      NewPart { name: "east", upstream: "router", purchase: halves },
+    ],
+    [plug("a", "east"), plug("b", "router")],
+  )
+
+  charges = network.join(date, "c", "east").charges
+  expect charges["east"].refunds == amounts([("b", 3000)])
+  expect charges["router"].refunds == amounts([("a", 1000), ("b", 1000)])
+}
+
 test "a network that makes no sense isn't founded" {
   date = day("2021-01-01")
   hub = new_part("hub", none, 100)
