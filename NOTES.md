@@ -18,7 +18,8 @@ SPEC.md is silent on these. Each has the answer that the program gives today.
 6. An entry that's refused changes nobody's account.
 
 ## Other rules
-- A part's value and a newcomer's share of it are both rounded down, so earlier users keep the odd yen. Neighbors in the same position can differ by a yen for each part.
+- A part's value and a newcomer's share of it are both rounded down, so earlier users keep the odd yen.
+- The odd yen add up. Take two neighbors who were founders at the same part, have stayed connected, and have shared every purchase equally. For each part on their path, their net costs can differ by a yen for each time that it was bought, and a yen for each join through it, and no more. Neighbors who came at different times have no such limit.
 - Any other amount is divided by largest remainder. A tie goes to whoever first used or paid for the part.
 - Within each of the two groups that a fee refunds, it's divided in proportion to what each is owed.
 - A user who holds less than an equal share isn't billed for the difference when someone joins or leaves.
