@@ -6,15 +6,22 @@ pub type Years = Int where it >= 1
 
 pub data Equipment { cost: Yen, installed: Date, expires: Date } where installed < expires
 
+// A life ends on an anniversary. That of February 29 is February 28 in a common year.
+pub spec fn Equipment.is_bought(self, cost: Int, date: Date, life: Int) -> Bool {
+  year = date.year + life
+  is_leap_year = year % 4 == 0 and (year % 100 != 0 or year % 400 == 0)
+  @cost == cost
+    and @installed == date
+    and @expires.year == year
+    and @expires.month == date.month
+    and @expires.day
+      == if date.month == 2 and date.day == 29 and not is_leap_year { 28 } else { date.day }
+}
+
 // Returns none if the useful life would outlast the calendar, which ends with the year 9999.
 pub fn Equipment.of(cost: Yen, installed: Date, life: Years) -> Equipment? {
   claim (result is none) == (installed.year + life > 9999)
-  claim if result is some(made) {
-    made.cost == cost
-      and made.installed == installed
-      and made.expires.year == installed.year + life
-      and made.expires.month == installed.month
-  }
+  claim if result is some(made) { made.is_bought(cost, installed, life) }
 
   if life > 9999 - installed.year { return none }
   Equipment { cost, installed, expires: try installed.plus_months(life * 12) }

@@ -13,9 +13,15 @@ test "a value is rounded down" {
   expect bought(100, "2021-04-01", 1).value_on(day("2021-04-02")) == 99
 }
 
+test "a life ends on the same day of the month" {
+  date = each("01-31", "02-28", "04-15", "12-31")
+  expect bought(100, "2021-{date}", 3).expires == day("2024-{date}")
+}
+
 test "a life that begins on a leap day ends in February" {
   expect bought(100, "2020-02-29", 1).expires == day("2021-02-28")
   expect bought(100, "2020-02-29", 4).expires == day("2024-02-29")
+  expect bought(100, "2096-02-29", 4).expires == day("2100-02-28")
 }
 
 test "the largest cost doesn't overflow" {

@@ -135,6 +135,9 @@ pub fn Network.leave(edit self, date: Date, household: Name) {
 pub fn Network.replace(edit self, date: Date, name: Name, purchase: Purchase) -> Amounts {
   claim if fails { identical(self, old self) }
   claim if succeeds { result.values().sum() == purchase.cost }
+  claim if succeeds { @has_bought(name, purchase, date) and @today == date }
+  claim identical(@tree, old @tree)
+  claim @differs_only_in(old self, [name])
   claim if succeeds { @has_recorded(old self, result) }
 
   @check_date(date)
@@ -153,6 +156,12 @@ pub fn Network.replace(edit self, date: Date, name: Name, purchase: Purchase) ->
 pub fn Network.install(edit self, date: Date, new_part: NewPart) -> Amounts {
   claim if fails { identical(self, old self) }
   claim if succeeds { result.values().sum() == new_part.purchase.cost }
+  claim if succeeds {
+    @has_bought(new_part.name, new_part.purchase, date) and @today == date
+  }
+
+  claim if succeeds { @tree.has_added(old @tree, new_part.name, new_part.upstream) }
+  claim @differs_only_in(old self, [new_part.name])
   claim if succeeds { @has_recorded(old self, result) }
 
   @check_date(date)
@@ -196,6 +205,19 @@ pub spec fn Network.has_recorded(self, earlier: Network, payments: Amounts) -> B
   every name: Name {
     @paid_by(name) == earlier.paid_by(name) + amount_for(payments, name)
       and @refunded_to(name) == earlier.refunded_to(name)
+  }
+}
+
+// The part's equipment has the cost, date and life that were given.
+pub spec fn Network.has_bought(self, name: Name, purchase: Purchase, date: Date) -> Bool {
+  @parts.get(name) is some(part)
+    and part.equipment.is_bought(purchase.cost, date, purchase.life_years)
+}
+
+// The books of every other part are as they were.
+pub spec fn Network.differs_only_in(self, earlier: Network, names: [Name]) -> Bool {
+  every name: Name {
+    names.has(name) or identical(@parts.get(name), earlier.parts.get(name))
   }
 }
 

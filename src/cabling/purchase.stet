@@ -8,7 +8,8 @@ import ./problem { Problem }
 pub data Purchase { cost: Yen, life_years: Years, paid_by: Amounts? = none }
 
 pub fn Purchase.equipment(self, part: Name, date: Date) -> Equipment {
-  claim if succeeds { result.cost == @cost and result.installed == date }
+  claim fails == (date.year + @life_years > 9999)
+  claim if succeeds { result.is_bought(@cost, date, @life_years) }
 
   Equipment.of(@cost, date, @life_years) else fail Problem.life_too_long(part)
 }

@@ -10,13 +10,7 @@ pub fn Tree.new() -> Tree { Tree { upstream: Map() } }
 
 pub fn Tree.add(edit self, part: Name, upstream: Name?) {
   claim if fails { identical(self, old self) }
-  claim if succeeds {
-    not (old @upstream).has(part) and @upstream.get(part) == some(upstream)
-  }
-
-  claim every other: Name {
-    other == part or @upstream.get(other) == (old @upstream).get(other)
-  }
+  claim if succeeds { @has_added(old self, part, upstream) }
 
   if @upstream.has(part) { fail Problem.repeated_part(part) }
   match upstream {
@@ -26,6 +20,13 @@ pub fn Tree.add(edit self, part: Name, upstream: Name?) {
   }
 
   @upstream[part] = upstream
+}
+
+// The part is new, and the rest are wired as they were.
+pub spec fn Tree.has_added(self, earlier: Tree, part: Name, upstream: Name?) -> Bool {
+  not earlier.upstream.has(part) and @upstream.get(part) == some(upstream) and every other: Name {
+    other == part or @upstream.get(other) == earlier.upstream.get(other)
+  }
 }
 
 // The path starts at `start`, only ever steps upstream, and ends at the outside line.
