@@ -17,6 +17,12 @@ pub fn add_amounts(edit totals: Amounts, more: Amounts) {
   for household, amount in more { totals.get_or_insert(household, 0) += amount }
 }
 
+// The share is `weight / whole` of the amount, rounded down or up.
+pub spec fn is_in_proportion(share: Int, weight: Int, amount: Int, whole: Int) -> Bool {
+  if whole == 0 { return share == 0 }
+  (share - 1) * whole < weight * amount < (share + 1) * whole
+}
+
 // Divides an amount in proportion to the weights. The odd yen go to the shares that lost the most
 // by rounding down, and in a tie, to the earlier one.
 pub fn apportion(amount: Yen, weights: [Yen]) -> List<Yen> {
@@ -28,6 +34,10 @@ pub fn apportion(amount: Yen, weights: [Yen]) -> List<Yen> {
 
   claim if amount <= weights.sum() {
     every i in 0..weights.size { result[i] <= weights[i] }
+  }
+
+  claim every i in 0..weights.size {
+    is_in_proportion(result[i], weights[i], amount, weights.sum())
   }
 
   if amount == 0 { return List.filled(weights.size, Yen(0)) }

@@ -77,6 +77,12 @@ pub fn Network.join(edit self, date: Date, household: Name, at: Name) -> Settlem
     }
   }
 
+  claim if succeeds {
+    every name, charge in result.charges {
+      @parts[name].has_admitted((old @parts)[name], household, charge)
+    }
+  }
+
   // The books record just what the settlement says.
   claim if succeeds {
     every name: Name {
@@ -116,6 +122,7 @@ pub fn Network.leave(edit self, date: Date, household: Name) {
   claim fails == (date < old @today or (old self).plugged_into(household) is none)
   claim every name: Name { @paid_by(name) == (old self).paid_by(name) }
   claim every name: Name { @refunded_to(name) == (old self).refunded_to(name) }
+  claim @has_same_stakes(old self)
 
   @check_date(date)
   at = @plugged_into(household) else fail Problem.not_connected(household)
@@ -123,6 +130,7 @@ pub fn Network.leave(edit self, date: Date, household: Name) {
   for name in path {
     invariant every other: Name { @paid_by(other) == (old self).paid_by(other) }
     invariant every other: Name { @refunded_to(other) == (old self).refunded_to(other) }
+    invariant @has_same_stakes(old self)
 
     @parts[name].release(household)
   }
@@ -136,6 +144,7 @@ pub fn Network.replace(edit self, date: Date, name: Name, purchase: Purchase) ->
   claim if fails { identical(self, old self) }
   claim if succeeds { result.values().sum() == purchase.cost }
   claim if succeeds { @has_bought(name, purchase, date) and @today == date }
+  claim if succeeds { @parts[name].is_owned_by(result) }
   claim identical(@tree, old @tree)
   claim @differs_only_in(old self, [name])
   claim if succeeds { @has_recorded(old self, result) }
@@ -160,6 +169,7 @@ pub fn Network.install(edit self, date: Date, new_part: NewPart) -> Amounts {
     @has_bought(new_part.name, new_part.purchase, date) and @today == date
   }
 
+  claim if succeeds { @parts[new_part.name].is_owned_by(result) }
   claim if succeeds { @tree.has_added(old @tree, new_part.name, new_part.upstream) }
   claim @differs_only_in(old self, [new_part.name])
   claim if succeeds { @has_recorded(old self, result) }
@@ -221,6 +231,13 @@ pub spec fn Network.differs_only_in(self, earlier: Network, names: [Name]) -> Bo
   }
 }
 
+pub spec fn Network.has_same_stakes(self, earlier: Network) -> Bool {
+  every name: Name {
+    @parts.has(name) == earlier.parts.has(name)
+      and if @parts.has(name) { @parts[name].has_same_stakes(earlier.parts[name]) }
+  }
+}
+
 // Returns none for a household that isn't connected.
 pub fn Network.plugged_into(self, household: Name) -> Name? { try @households.get(household) }
 
@@ -252,6 +269,10 @@ fn settle(edit parts: Map<Name, Part>, path: [Name], newcomer: Name, date: Date)
   claim result.fee == result.refunds.values().sum() and amount_for(result.refunds, newcomer) == 0
   claim every name, charge in result.charges {
     (old parts).get(name) is some(part) and charge.is_fair(part, newcomer, date)
+  }
+
+  claim every name, charge in result.charges {
+    parts.has(name) and parts[name].has_admitted((old parts)[name], newcomer, charge)
   }
 
   claim every name: Name {

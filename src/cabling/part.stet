@@ -2,7 +2,7 @@
 import time { Date }
 import ./division { Holder }
 import ./equipment { Equipment }
-import ./money { Amounts, Name, Yen, amount_for, apportion }
+import ./money { Amounts, Name, Yen, amount_for, apportion, is_in_proportion }
 
 pub type Part {
   pub readonly equipment: Equipment,
@@ -21,15 +21,34 @@ type Holding { is_user: Bool = false, stake: Yen = 0, paid: Yen = 0, refunded: Y
 // What a newcomer pays for one part. `users` counts them too.
 pub data Charge { value: Yen, users: Size, fee: Yen, refunds: Amounts }
 
-// A newcomer pays an equal share of the part's present value. They may pay less only if they've
-// paid toward it before, and a part that has worn out is free.
+// A newcomer pays an equal share of the part's present value, less what their own stake is still
+// worth. So without a stake it's exactly a share, and a part that has worn out is free.
 pub spec fn Charge.is_fair(self, part: Part, newcomer: Name, date: Date) -> Bool {
   part.equipment.installed <= date
     and @value == part.equipment.value_on(date)
     and @users == part.user_count() + 1
     and @fee * @users <= @value
-    and (part.paid_by(newcomer) > 0 or @fee == @value / @users)
+    and (part.stake_of(newcomer) > 0 or @fee == @value / @users)
     and (date < part.equipment.expires or @fee == 0)
+}
+
+// Each stake has lost value with the part, and then moved by just the fee and the refunds. The fee
+// is what brings the newcomer's stake up to an equal share, if it's below one.
+pub spec fn Part.has_admitted(self, earlier: Part, newcomer: Name, charge: Charge) -> Bool {
+  @equipment == earlier.equipment
+    and charge.users > 0
+    and charge.fee <= @stake_of(newcomer)
+    and charge.fee == max(charge.value / charge.users - (@stake_of(newcomer) - charge.fee), 0)
+    and every name: Name {
+      is_in_proportion(
+        @stake_of(name)
+          + amount_for(charge.refunds, name)
+          - if name == newcomer { charge.fee } else { 0 },
+        earlier.stake_of(name),
+        charge.value,
+        earlier.total_stake(),
+      )
+    }
 }
 
 pub fn Part.new(equipment: Equipment, users: [Name], payments: Amounts) -> Part {
@@ -37,6 +56,7 @@ pub fn Part.new(equipment: Equipment, users: [Name], payments: Amounts) -> Part 
   claim result.equipment == equipment and result.valued_on == equipment.installed
   claim every name: Name { result.paid_by(name) == amount_for(payments, name) }
   claim every name: Name { result.refunded_to(name) == 0 }
+  claim result.is_owned_by(payments)
 
   var holdings = Holdings()
   for user in users { holdings[user] = Holding { is_user: true } }
@@ -53,6 +73,7 @@ pub fn Part.replace(edit self, equipment: Equipment, payments: Amounts) {
   }
 
   claim every name: Name { @refunded_to(name) == (old self).refunded_to(name) }
+  claim @is_owned_by(payments)
 
   write_down(edit @holdings, 0)
   fund(edit @holdings, payments)
@@ -64,6 +85,11 @@ pub fn Part.admit(edit self, newcomer: Name, date: Date) -> Charge {
   require @valued_on <= date
   claim @equipment == old @equipment and @valued_on == date
   claim result.is_fair(old self, newcomer, date)
+  claim @has_admitted(old self, newcomer, result)
+  claim every name: Name {
+    amount_for(result.refunds, name) <= (old self).stake_of(name)
+  }
+
   claim result.refunds.values().sum() == result.fee and not result.refunds.has(newcomer)
   claim every name: Name {
     @paid_by(name) == (old self).paid_by(name) + if name == newcomer { result.fee } else { 0 }
@@ -84,7 +110,7 @@ pub fn Part.admit(edit self, newcomer: Name, date: Date) -> Charge {
     @holdings.values().map(holding => Holder { stake: holding.stake, is_user: holding.is_user })
   prove holders.sum(holder => holder.stake) == value
   prove holders.count(holder => holder.is_user) + 1 == users
-  prove holders[seat].stake <= (old self).paid_by(newcomer)
+  prove holders[seat].stake <= (old self).stake_of(newcomer)
   shares = division.divide(holders, seat)
   refunds = pay_out(edit @holdings, shares.refunds)
   take_fee(edit @holdings, newcomer, shares.fee)
@@ -93,7 +119,7 @@ pub fn Part.admit(edit self, newcomer: Name, date: Date) -> Charge {
 
 // The household keeps its stake, for later newcomers to buy out.
 pub fn Part.release(edit self, user: Name) {
-  claim @equipment == old @equipment and @valued_on == old @valued_on
+  claim @has_same_stakes(old self)
   claim every name: Name { @paid_by(name) == (old self).paid_by(name) }
   claim every name: Name { @refunded_to(name) == (old self).refunded_to(name) }
 
@@ -110,6 +136,23 @@ pub fn Part.refunded_to(self, household: Name) -> Yen {
   claim result <= @paid_by(household)
 
   holding_of(@holdings, household).refunded
+}
+
+// What a household has paid toward the present equipment, less what it has got back and its part
+// of the value that was lost up to `valued_on`.
+pub spec fn Part.stake_of(self, household: Name) -> Int { holding_of(@holdings, household).stake }
+
+pub spec fn Part.total_stake(self) -> Int { total_stake(@holdings) }
+
+pub spec fn Part.has_same_stakes(self, earlier: Part) -> Bool {
+  @equipment == earlier.equipment
+    and @valued_on == earlier.valued_on
+    and every name: Name { @stake_of(name) == earlier.stake_of(name) }
+}
+
+// The only stakes are these payments.
+pub spec fn Part.is_owned_by(self, payments: Amounts) -> Bool {
+  every name: Name { @stake_of(name) == amount_for(payments, name) }
 }
 
 fn holding_of(holdings: Holdings, household: Name) -> Holding {
@@ -131,6 +174,11 @@ fn fund(edit holdings: Holdings, payments: Amounts) {
       and holding_of(holdings, name).refunded == holding_of(old holdings, name).refunded
   }
 
+  claim every name: Name {
+    holding_of(holdings, name).stake
+      == holding_of(old holdings, name).stake + amount_for(payments, name)
+  }
+
   for household, amount in payments { holdings.get_or_insert(household, Holding {}).pay_in(amount) }
 }
 
@@ -140,6 +188,11 @@ fn take_fee(edit holdings: Holdings, newcomer: Name, fee: Yen) {
     holding_of(holdings, name).paid
         == holding_of(old holdings, name).paid + if name == newcomer { fee } else { 0 }
       and holding_of(holdings, name).refunded == holding_of(old holdings, name).refunded
+  }
+
+  claim every name: Name {
+    holding_of(holdings, name).stake
+      == holding_of(old holdings, name).stake + if name == newcomer { fee } else { 0 }
   }
 
   edit holding = holdings[newcomer]
@@ -156,6 +209,19 @@ fn write_down(edit holdings: Holdings, value: Yen) {
   claim every name: Name {
     holding_of(holdings, name).paid == holding_of(old holdings, name).paid
       and holding_of(holdings, name).refunded == holding_of(old holdings, name).refunded
+  }
+
+  claim every name: Name {
+    holding_of(holdings, name).stake <= holding_of(old holdings, name).stake
+  }
+
+  claim every name: Name {
+    is_in_proportion(
+      holding_of(holdings, name).stake,
+      holding_of(old holdings, name).stake,
+      value,
+      total_stake(old holdings),
+    )
   }
 
   stakes = apportion(value, holdings.values().map(holding => holding.stake))
@@ -188,6 +254,11 @@ fn pay_out(edit holdings: Holdings, refunds: [Yen]) -> Amounts {
     holding_of(holdings, name).paid == holding_of(old holdings, name).paid
       and holding_of(holdings, name).refunded
         == holding_of(old holdings, name).refunded + amount_for(result, name)
+  }
+
+  claim every name: Name {
+    holding_of(holdings, name).stake
+      == holding_of(old holdings, name).stake - amount_for(result, name)
   }
 
   var by_household = Amounts()

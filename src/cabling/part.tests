@@ -45,3 +45,23 @@ test "only those who paid for a replacement are refunded for it" {
   expect part.admit("c", day("2021-06-01")).refunds == amounts([("b", 4500)])
   expect part.paid_by("b") == 27_250
 }
+
+test "a household pays in full once its stake has been bought out" {
+  var part = shared_switch()
+  date = day("2021-03-07")
+  part.release("a")
+  _ = part.admit("c", date)
+  expect part.admit("a", date).fee == 10_000
+}
+
+test "a household pays in full once its stake has been written off" {
+  var part = shared_switch()
+  part.release("a")
+  part.replace(bought(9000, "2021-06-01", 5), amounts([("b", 9000)]))
+  expect part.admit("a", day("2021-06-01")).fee == 4500
+}
+
+test "a stake counts for only what it's still worth" {
+  var part = Part.new(bought(36_500, "2021-01-01", 1), ["a"], amounts([("a", 29_200), ("b", 7300)]))
+  expect part.admit("b", day("2021-03-07")).fee == 15_000 - 6000
+}
