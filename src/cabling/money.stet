@@ -11,6 +11,10 @@ pub spec fn amount_for(amounts: Amounts, household: Name) -> Int { amounts.get(h
 pub fn add_amounts(edit totals: Amounts, more: Amounts) {
   claim totals.values().sum() == (old totals).values().sum() + more.values().sum()
   claim every name: Name {
+    totals.has(name) == ((old totals).has(name) or more.has(name))
+  }
+
+  claim every name: Name {
     amount_for(totals, name) == amount_for(old totals, name) + amount_for(more, name)
   }
 

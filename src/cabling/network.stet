@@ -83,6 +83,23 @@ pub fn Network.join(edit self, date: Date, household: Name, at: Name) -> Settlem
     }
   }
 
+  // A household's refund is the sum of its refunds for the parts on the path, and for each of those
+  // it gets no more than its stake.
+  claim if succeeds {
+    every name: Name {
+      amount_for(result.refunds, name) == refunds_in(result.charges, name)
+    }
+  }
+
+  claim if succeeds {
+    every name, _ in result.refunds { has_stake_in(old @parts, result.charges.keys(), name) }
+  }
+
+  claim identical(@tree, old @tree)
+  claim if succeeds {
+    @differs_only_in(old self, result.charges.keys()) and @today == date
+  }
+
   // The books record just what the settlement says.
   claim if succeeds {
     every name: Name {
@@ -276,6 +293,16 @@ fn settle(edit parts: Map<Name, Part>, path: [Name], newcomer: Name, date: Date)
   }
 
   claim every name: Name {
+    amount_for(result.refunds, name) == refunds_in(result.charges, name)
+  }
+
+  claim every name, _ in result.refunds { has_stake_in(old parts, path, name) }
+
+  claim every name: Name {
+    path.has(name) or identical(parts.get(name), (old parts).get(name))
+  }
+
+  claim every name: Name {
     total_paid(parts, name)
       == total_paid(old parts, name) + if name == newcomer { result.fee } else { 0 }
   }
@@ -292,13 +319,49 @@ fn settle(edit parts: Map<Name, Part>, path: [Name], newcomer: Name, date: Date)
       charges.has(other) or identical(parts.get(other), (old parts).get(other))
     }
 
+    invariant every other, charge in charges {
+      (old parts).get(other) is some(part) and charge.is_fair(part, newcomer, date)
+    }
+
+    invariant every other, charge in charges {
+      parts.has(other) and parts[other].has_admitted((old parts)[other], newcomer, charge)
+    }
+
+    invariant every other: Name { amount_for(refunds, other) == refunds_in(charges, other) }
+    invariant every other, _ in refunds { has_stake_in(old parts, path, other) }
+
+    invariant fee == charges.values().sum(charge => charge.fee)
+    invariant fee == refunds.values().sum() and amount_for(refunds, newcomer) == 0
+    invariant every other: Name {
+      total_paid(parts, other)
+        == total_paid(old parts, other) + if other == newcomer { fee } else { 0 }
+    }
+
+    invariant every other: Name {
+      total_refunded(parts, other) == total_refunded(old parts, other) + amount_for(refunds, other)
+    }
+
+    prove not charges.has(name)
     charge = parts[name].admit(newcomer, date)
+    prove (old parts).has(name) and charge.is_fair((old parts)[name], newcomer, date)
+    prove every other, _ in charge.refunds { (old parts)[name].stake_of(other) > 0 }
+    prove every other, _ in charge.refunds { has_stake_in(old parts, path, other) }
     fee += charge.fee
     add_amounts(edit refunds, charge.refunds)
     charges[name] = charge
   }
 
   Settlement { fee, refunds, charges }
+}
+
+spec fn has_stake_in(parts: Map<Name, Part>, path: [Name], household: Name) -> Bool {
+  any name in path {
+    parts.get(name) is some(part) and part.stake_of(household) > 0
+  }
+}
+
+spec fn refunds_in(charges: Map<Name, Charge>, household: Name) -> Int {
+  charges.values().sum(charge => amount_for(charge.refunds, household))
 }
 
 spec fn total_paid(parts: Map<Name, Part>, household: Name) -> Int {

@@ -23,6 +23,7 @@ pub data Charge { value: Yen, users: Size, fee: Yen, refunds: Amounts }
 
 // A newcomer pays an equal share of the part's present value, less what their own stake is still
 // worth. So without a stake it's exactly a share, and a part that has worn out is free.
+// Only someone with a stake is refunded, and by no more than that.
 pub spec fn Charge.is_fair(self, part: Part, newcomer: Name, date: Date) -> Bool {
   part.equipment.installed <= date
     and @value == part.equipment.value_on(date)
@@ -30,11 +31,13 @@ pub spec fn Charge.is_fair(self, part: Part, newcomer: Name, date: Date) -> Bool
     and @fee * @users <= @value
     and (part.stake_of(newcomer) > 0 or @fee == @value / @users)
     and (date < part.equipment.expires or @fee == 0)
+    and every name, refund in @refunds { 0 < refund <= part.stake_of(name) }
 }
 
 // Each stake has lost value with the part, and then moved by just the fee and the refunds. The fee
 // is what brings the newcomer's stake up to an equal share, if it's below one.
 pub spec fn Part.has_admitted(self, earlier: Part, newcomer: Name, charge: Charge) -> Bool {
+  opaque
   @equipment == earlier.equipment
     and charge.users > 0
     and charge.fee <= @stake_of(newcomer)
@@ -86,10 +89,6 @@ pub fn Part.admit(edit self, newcomer: Name, date: Date) -> Charge {
   claim @equipment == old @equipment and @valued_on == date
   claim result.is_fair(old self, newcomer, date)
   claim @has_admitted(old self, newcomer, result)
-  claim every name: Name {
-    amount_for(result.refunds, name) <= (old self).stake_of(name)
-  }
-
   claim result.refunds.values().sum() == result.fee and not result.refunds.has(newcomer)
   claim every name: Name {
     @paid_by(name) == (old self).paid_by(name) + if name == newcomer { result.fee } else { 0 }
@@ -245,6 +244,7 @@ fn pay_out(edit holdings: Holdings, refunds: [Yen]) -> Amounts {
   proved require refunds.size == holdings.size
   proved require every at, refund in refunds { refund <= holdings.value_at(at).stake }
   claim result.values().sum() == refunds.sum()
+  claim every _, refund in result { refund > 0 }
   claim total_stake(holdings) == total_stake(old holdings) - refunds.sum()
   claim every at, refund in refunds {
     if refund == 0 { not result.has((old holdings).key_at(at)) }
