@@ -60,6 +60,7 @@ pub fn Part.new(equipment: Equipment, users: [Name], payments: Amounts) -> Part 
   claim every name: Name { result.paid_by(name) == amount_for(payments, name) }
   claim every name: Name { result.refunded_to(name) == 0 }
   claim result.is_owned_by(payments)
+  claim every name: Name { result.is_used_by(name) == users.has(name) }
 
   var holdings = Holdings()
   for user in users { holdings[user] = Holding { is_user: true } }
@@ -77,6 +78,7 @@ pub fn Part.replace(edit self, equipment: Equipment, payments: Amounts) {
 
   claim every name: Name { @refunded_to(name) == (old self).refunded_to(name) }
   claim @is_owned_by(payments)
+  claim every name: Name { @is_used_by(name) == (old self).is_used_by(name) }
 
   write_down(edit @holdings, 0)
   fund(edit @holdings, payments)
@@ -89,6 +91,10 @@ pub fn Part.admit(edit self, newcomer: Name, date: Date) -> Charge {
   claim @equipment == old @equipment and @valued_on == date
   claim result.is_fair(old self, newcomer, date)
   claim @has_admitted(old self, newcomer, result)
+  claim every name: Name {
+    @is_used_by(name) == (name == newcomer or (old self).is_used_by(name))
+  }
+
   claim result.refunds.values().sum() == result.fee and not result.refunds.has(newcomer)
   claim every name: Name {
     @paid_by(name) == (old self).paid_by(name) + if name == newcomer { result.fee } else { 0 }
@@ -119,13 +125,26 @@ pub fn Part.admit(edit self, newcomer: Name, date: Date) -> Charge {
 // The household keeps its stake, for later newcomers to buy out.
 pub fn Part.release(edit self, user: Name) {
   claim @has_same_stakes(old self)
+  claim every name: Name {
+    @is_used_by(name) == (name != user and (old self).is_used_by(name))
+  }
+
   claim every name: Name { @paid_by(name) == (old self).paid_by(name) }
   claim every name: Name { @refunded_to(name) == (old self).refunded_to(name) }
 
   @holdings[user].is_user = false
 }
 
-pub fn Part.users(self) -> List<Name> { @holdings.filter((_, holding) => holding.is_user).keys() }
+pub spec fn Part.is_used_by(self, household: Name) -> Bool {
+  holding_of(@holdings, household).is_user
+}
+
+pub fn Part.users(self) -> List<Name> {
+  claim result.size == @user_count() and result.all_distinct(name => name)
+  claim every name: Name { result.has(name) == @is_used_by(name) }
+
+  @holdings.filter((_, holding) => holding.is_user).keys()
+}
 
 pub fn Part.user_count(self) -> Size { @holdings.values().count(holding => holding.is_user) }
 
@@ -160,6 +179,12 @@ fn holding_of(holdings: Holdings, household: Name) -> Holding {
 
 spec fn total_stake(holdings: Holdings) -> Int { holdings.values().sum(holding => holding.stake) }
 
+spec fn has_same_users(holdings: Holdings, earlier: Holdings) -> Bool {
+  every name: Name {
+    holding_of(holdings, name).is_user == holding_of(earlier, name).is_user
+  }
+}
+
 fn Holding.pay_in(edit self, amount: Yen) {
   @paid += amount
   @stake += amount
@@ -167,6 +192,7 @@ fn Holding.pay_in(edit self, amount: Yen) {
 
 fn fund(edit holdings: Holdings, payments: Amounts) {
   claim total_stake(holdings) == total_stake(old holdings) + payments.values().sum()
+  claim has_same_users(holdings, old holdings)
   claim every name: Name {
     holding_of(holdings, name).paid
         == holding_of(old holdings, name).paid + amount_for(payments, name)
@@ -183,6 +209,11 @@ fn fund(edit holdings: Holdings, payments: Amounts) {
 
 fn take_fee(edit holdings: Holdings, newcomer: Name, fee: Yen) {
   claim total_stake(holdings) == total_stake(old holdings) + fee
+  claim every name: Name {
+    holding_of(holdings, name).is_user
+      == (name == newcomer or holding_of(old holdings, name).is_user)
+  }
+
   claim every name: Name {
     holding_of(holdings, name).paid
         == holding_of(old holdings, name).paid + if name == newcomer { fee } else { 0 }
@@ -203,6 +234,7 @@ fn take_fee(edit holdings: Holdings, newcomer: Name, fee: Yen) {
 fn write_down(edit holdings: Holdings, value: Yen) {
   proved require value <= total_stake(holdings)
   claim total_stake(holdings) == value
+  claim has_same_users(holdings, old holdings)
   claim holdings.values().count(holding => holding.is_user)
     == (old holdings).values().count(holding => holding.is_user)
   claim every name: Name {
@@ -246,6 +278,7 @@ fn pay_out(edit holdings: Holdings, refunds: [Yen]) -> Amounts {
   claim result.values().sum() == refunds.sum()
   claim every _, refund in result { refund > 0 }
   claim total_stake(holdings) == total_stake(old holdings) - refunds.sum()
+  claim has_same_users(holdings, old holdings)
   claim every at, refund in refunds {
     if refund == 0 { not result.has((old holdings).key_at(at)) }
   }
