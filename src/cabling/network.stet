@@ -1,6 +1,9 @@
 // The books of a resident-funded network. Make one with `Network.found`, and then enter what
 // happens to it in date order. An entry that's refused fails with a Problem, and changes nothing.
 import time { Date }
+import ./households {
+  Households, are_on_tree, has_same_plugs, open_accounts, plug_in, plug_of, relies_on,
+}
 import ./money { Amounts, Name, Yen, add_amounts, amount_for }
 import ./part { Charge, Part }
 import ./problem { Problem }
@@ -9,20 +12,24 @@ import ./tree { Tree }
 
 pub type Network {
   pub readonly tree: Tree,
-  pub readonly parts: Map<Name, Part>,
-  // Everyone who has joined or paid, with the part that they're plugged into, if they are.
-  households: Map<Name, Name?>,
+  pub readonly parts: Parts,
+  households: Households,
   // The date of the latest entry.
   pub readonly today: Date,
   // All that has ever been paid in. No other total is larger, so while this fits, they all do.
   turnover: Yen,
 }
+  claim every name: Name { @parts.has(name) == @tree.upstream.has(name) }
+  claim are_on_tree(@households, @tree)
+  // A part's users are just the connected households whose path runs through it.
+  claim has_right_users(@parts, @households, @tree)
+
+pub type Parts = Map<Name, Part>
 
 // `upstream` is the next part toward the outside line, and none for the part that meets it.
 pub data NewPart { name: Name, upstream: Name? = none, purchase: Purchase }
 
-// `at` is the part that the household plugs into.
-pub data Connection { household: Name, at: Name }
+pub type Connection = households.Connection
 
 // What a newcomer pays, and who gets it. `charges` has the working for each part on their path,
 // from the household to the outside line.
@@ -33,27 +40,30 @@ pub data Account { household: Name, is_connected: Bool, paid: Yen, refunded: Yen
 // Starts the books on the day that the founders' equipment is installed. Each part has to be listed
 // after the one that's upstream of it.
 pub fn Network.found(date: Date, new_parts: [NewPart], founders: [Connection]) -> Network {
-  var tree = Tree.new()
-  for new_part in new_parts { tree.add(new_part.name, new_part.upstream) }
+  tree = wire(new_parts)
+  var households = Households()
+  users = plug_in(edit households, tree, founders)
+  spec founding = households
 
-  var households = Map<Name, Name?>(), users = Map<Name, List<Name>>()
-  for founder in founders {
-    if households.has(founder.household) { fail Problem.already_connected(founder.household) }
-    households[founder.household] = founder.at
-    for name in tree.path_from(founder.at) { users.get_or_insert(name, []).push(founder.household) }
-  }
+  var parts = Parts(), turnover: Yen = 0
+  for done, new_part in new_parts {
+    invariant every name: Name {
+      parts.has(name) == any i in 0..done { new_parts[i].name == name }
+    }
 
-  var network = Network { tree, parts: Map(), households, today: date, turnover: 0 }
-  for new_part in new_parts {
-    its_users = users.get_or_insert(new_part.name, [])
+    invariant has_same_plugs(households, founding)
+    invariant has_right_users(parts, founding, tree)
+
+    its_users = users.get(new_part.name) else []
     equipment = new_part.purchase.equipment(new_part.name, date)
     payments = new_part.purchase.payments(new_part.name, its_users)
-    network.check_room_for(equipment.cost)
-    network.parts[new_part.name] = Part.new(equipment, its_users, payments)
-    network.note_purchase(date, payments)
+    check_room(turnover, equipment.cost)
+    parts[new_part.name] = Part.new(equipment, its_users, payments)
+    open_accounts(edit households, payments)
+    turnover += equipment.cost
   }
 
-  network
+  Network { tree, parts, households, today: date, turnover }
 }
 
 // Connects a household. To quote a fee without entering it, call this on a copy of the network.
@@ -100,6 +110,8 @@ pub fn Network.join(edit self, date: Date, household: Name, at: Name) -> Settlem
     @differs_only_in(old self, result.charges.keys()) and @today == date
   }
 
+  claim if succeeds { @has_moved(old self, household, at) }
+
   // The books record just what the settlement says.
   claim if succeeds {
     every name: Name {
@@ -124,10 +136,21 @@ pub fn Network.join(edit self, date: Date, household: Name, at: Name) -> Settlem
       worth.checked_add(@parts[name].equipment.value_on(date)) else fail Problem.too_much_money
   }
 
-  @check_room_for(worth)
+  check_room(@turnover, worth)
 
   settlement = settle(edit @parts, path, household, date)
   @households[household] = at
+  proof users_follow_plug(
+    @parts,
+    old @parts,
+    @households,
+    old @households,
+    @tree,
+    household,
+    at,
+    path,
+    true,
+  )
   @turnover += settlement.fee
   @today = date
   settlement
@@ -139,20 +162,26 @@ pub fn Network.leave(edit self, date: Date, household: Name) {
   claim fails == (date < old @today or (old self).plugged_into(household) is none)
   claim every name: Name { @paid_by(name) == (old self).paid_by(name) }
   claim every name: Name { @refunded_to(name) == (old self).refunded_to(name) }
-  claim @has_same_stakes(old self)
+  claim has_same_stakes(@parts, old @parts)
+  claim identical(@tree, old @tree)
+  claim if succeeds { @has_moved(old self, household, none) and @today == date }
 
   @check_date(date)
   at = @plugged_into(household) else fail Problem.not_connected(household)
   path = @tree.path_from(at) catch _ { panic("a household is plugged into a part of the tree") }
-  for name in path {
-    invariant every other: Name { @paid_by(other) == (old self).paid_by(other) }
-    invariant every other: Name { @refunded_to(other) == (old self).refunded_to(other) }
-    invariant @has_same_stakes(old self)
-
-    @parts[name].release(household)
-  }
-
+  release(edit @parts, path, household)
   @households[household] = none
+  proof users_follow_plug(
+    @parts,
+    old @parts,
+    @households,
+    old @households,
+    @tree,
+    household,
+    at,
+    path,
+    false,
+  )
   @today = date
 }
 
@@ -164,16 +193,17 @@ pub fn Network.replace(edit self, date: Date, name: Name, purchase: Purchase) ->
   claim if succeeds { @parts[name].is_owned_by(result) }
   claim identical(@tree, old @tree)
   claim @differs_only_in(old self, [name])
+  claim has_same_plugs(@households, old @households)
   claim if succeeds { @has_recorded(old self, result) }
 
   @check_date(date)
   users = (@parts.get(name) else fail Problem.unknown_part(name)).users()
   equipment = purchase.equipment(name, date)
   payments = purchase.payments(name, users)
-  @check_room_for(purchase.cost)
+  check_room(@turnover, purchase.cost)
 
   @parts[name].replace(equipment, payments)
-  @note_purchase(date, payments)
+  @note_purchase(date, equipment.cost, payments)
   payments
 }
 
@@ -189,17 +219,29 @@ pub fn Network.install(edit self, date: Date, new_part: NewPart) -> Amounts {
   claim if succeeds { @parts[new_part.name].is_owned_by(result) }
   claim if succeeds { @tree.has_added(old @tree, new_part.name, new_part.upstream) }
   claim @differs_only_in(old self, [new_part.name])
+  claim has_same_plugs(@households, old @households)
   claim if succeeds { @has_recorded(old self, result) }
 
   @check_date(date)
   if @parts.has(new_part.name) { fail Problem.repeated_part(new_part.name) }
   equipment = new_part.purchase.equipment(new_part.name, date)
   payments = new_part.purchase.payments(new_part.name, [])
-  @check_room_for(equipment.cost)
+  check_room(@turnover, equipment.cost)
 
   @tree.add(new_part.name, new_part.upstream)
   @parts[new_part.name] = Part.new(equipment, [], payments)
-  @note_purchase(date, payments)
+  prove every household: Name {
+    every name: Name {
+      relies_on(@households, @tree, household, name)
+        == relies_on(@households, old @tree, household, name)
+    }
+  } by {
+    if plug_of(@households, household) is some(at) {
+      tree.adding_keeps_paths(old @tree, @tree, new_part.name, new_part.upstream, at, name)
+    }
+  }
+
+  @note_purchase(date, equipment.cost, payments)
   payments
 }
 
@@ -248,10 +290,10 @@ pub spec fn Network.differs_only_in(self, earlier: Network, names: [Name]) -> Bo
   }
 }
 
-pub spec fn Network.has_same_stakes(self, earlier: Network) -> Bool {
+// The household is now plugged in there, and the others are where they were.
+pub spec fn Network.has_moved(self, earlier: Network, household: Name, at: Name?) -> Bool {
   every name: Name {
-    @parts.has(name) == earlier.parts.has(name)
-      and if @parts.has(name) { @parts[name].has_same_stakes(earlier.parts[name]) }
+    @plugged_into(name) == if name == household { at } else { earlier.plugged_into(name) }
   }
 }
 
@@ -263,20 +305,36 @@ fn Network.check_date(self, date: Date) {
   if date < @today { fail Problem.out_of_order(@today) }
 }
 
-fn Network.check_room_for(self, amount: Yen) {
-  if amount > Int.max_value() - @turnover { fail Problem.too_much_money }
+fn check_room(turnover: Yen, amount: Yen) {
+  if amount > Int.max_value() - turnover { fail Problem.too_much_money }
 }
 
-fn Network.note_purchase(edit self, date: Date, payments: Amounts) {
-  for household, amount in payments {
-    if not @households.has(household) { @households[household] = none }
-    @turnover += amount
-  }
-
+fn Network.note_purchase(edit self, date: Date, cost: Yen, payments: Amounts) {
+  open_accounts(edit @households, payments)
+  @turnover += cost
   @today = date
 }
 
-fn settle(edit parts: Map<Name, Part>, path: [Name], newcomer: Name, date: Date) -> Settlement {
+fn wire(new_parts: [NewPart]) -> Tree {
+  claim if succeeds {
+    every name: Name {
+      result.upstream.has(name) == any new_part in new_parts { new_part.name == name }
+    }
+  }
+
+  var tree = Tree.new()
+  for done, new_part in new_parts {
+    invariant every name: Name {
+      tree.upstream.has(name) == any i in 0..done { new_parts[i].name == name }
+    }
+
+    tree.add(new_part.name, new_part.upstream)
+  }
+
+  tree
+}
+
+fn settle(edit parts: Parts, path: [Name], newcomer: Name, date: Date) -> Settlement {
   proved require every j in 0..path.size {
     every i in 0..j { path[i] != path[j] }
   }
@@ -288,6 +346,7 @@ fn settle(edit parts: Map<Name, Part>, path: [Name], newcomer: Name, date: Date)
     (old parts).get(name) is some(part) and charge.is_fair(part, newcomer, date)
   }
 
+  claim has_switched(parts, old parts, path, newcomer, true)
   claim every name, charge in result.charges {
     parts.has(name) and parts[name].has_admitted((old parts)[name], newcomer, charge)
   }
@@ -327,6 +386,7 @@ fn settle(edit parts: Map<Name, Part>, path: [Name], newcomer: Name, date: Date)
       parts.has(other) and parts[other].has_admitted((old parts)[other], newcomer, charge)
     }
 
+    invariant has_switched(parts, old parts, path[..done], newcomer, true)
     invariant every other: Name { amount_for(refunds, other) == refunds_in(charges, other) }
     invariant every other, _ in refunds { has_stake_in(old parts, path, other) }
 
@@ -354,9 +414,92 @@ fn settle(edit parts: Map<Name, Part>, path: [Name], newcomer: Name, date: Date)
   Settlement { fee, refunds, charges }
 }
 
-spec fn has_stake_in(parts: Map<Name, Part>, path: [Name], household: Name) -> Bool {
+spec fn has_right_users(parts: Parts, households: Households, tree: Tree) -> Bool {
+  every name, part in parts {
+    every household: Name {
+      part.is_used_by(household) == relies_on(households, tree, household, name)
+    }
+  }
+}
+
+// The household has started or stopped using the parts on the path, and nothing else has.
+spec fn has_switched(
+  parts: Parts,
+  earlier: Parts,
+  path: [Name],
+  household: Name,
+  is_user: Bool,
+) -> Bool {
+  opaque
+  every name: Name {
+    parts.has(name) == earlier.has(name)
+      and if parts.has(name) {
+        every other: Name {
+          parts[name].is_used_by(other)
+            == if other == household and path.has(name) {
+              is_user
+            } else {
+              earlier[name].is_used_by(other)
+            }
+        }
+      }
+  }
+}
+
+proof fn users_follow_plug(
+  parts: Parts,
+  earlier_parts: Parts,
+  plugs: Households,
+  earlier_plugs: Households,
+  tree: Tree,
+  household: Name,
+  at: Name,
+  path: [Name],
+  is_joining: Bool,
+) {
+  require has_right_users(earlier_parts, earlier_plugs, tree)
+  require has_switched(parts, earlier_parts, path, household, is_joining)
+  require every name: Name { path.has(name) == tree.leads_through(at, name) }
+  require every other: Name {
+    other == household or plug_of(plugs, other) == plug_of(earlier_plugs, other)
+  }
+
+  require plug_of(if is_joining { plugs } else { earlier_plugs }, household) == some(at)
+  require plug_of(if is_joining { earlier_plugs } else { plugs }, household) is none
+  claim has_right_users(parts, plugs, tree)
+}
+
+spec fn has_stake_in(parts: Parts, path: [Name], household: Name) -> Bool {
   any name in path {
     parts.get(name) is some(part) and part.stake_of(household) > 0
+  }
+}
+
+fn release(edit parts: Parts, path: [Name], user: Name) {
+  claim has_switched(parts, old parts, path, user, false)
+  claim has_same_stakes(parts, old parts)
+  claim every name: Name { total_paid(parts, name) == total_paid(old parts, name) }
+  claim every name: Name {
+    total_refunded(parts, name) == total_refunded(old parts, name)
+  }
+
+  for done, name in path {
+    invariant every other: Name { total_paid(parts, other) == total_paid(old parts, other) }
+    invariant every other: Name {
+      total_refunded(parts, other) == total_refunded(old parts, other)
+    }
+
+    invariant has_switched(parts, old parts, path[..done], user, false)
+    invariant has_same_stakes(parts, old parts)
+
+    parts[name].release(user)
+  }
+}
+
+spec fn has_same_stakes(parts: Parts, earlier: Parts) -> Bool {
+  every name: Name {
+    parts.has(name) == earlier.has(name)
+      and if parts.has(name) { parts[name].has_same_stakes(earlier[name]) }
   }
 }
 
@@ -364,10 +507,10 @@ spec fn refunds_in(charges: Map<Name, Charge>, household: Name) -> Int {
   charges.values().sum(charge => amount_for(charge.refunds, household))
 }
 
-spec fn total_paid(parts: Map<Name, Part>, household: Name) -> Int {
+spec fn total_paid(parts: Parts, household: Name) -> Int {
   parts.values().sum(part => part.paid_by(household))
 }
 
-spec fn total_refunded(parts: Map<Name, Part>, household: Name) -> Int {
+spec fn total_refunded(parts: Parts, household: Name) -> Int {
   parts.values().sum(part => part.refunded_to(household))
 }
