@@ -4,8 +4,12 @@ import time { Date }
 import ./households {
   Households, are_on_tree, has_same_plugs, open_accounts, plug_in, plug_of, relies_on,
 }
-import ./money { Amounts, Name, Yen, add_amounts, amount_for }
-import ./part { Charge, Part }
+import ./money { Amounts, Name, Yen, amount_for }
+import ./part { Part }
+import ./parts {
+  Parts, has_right_users, has_same_stakes, has_stake_in, refunds_in, release, settle, total_paid,
+  total_refunded, users_follow_plug,
+}
 import ./problem { Problem }
 import ./purchase { Purchase }
 import ./tree { Tree }
@@ -24,16 +28,11 @@ pub type Network {
   // A part's users are just the connected households whose path runs through it.
   claim has_right_users(@parts, @households, @tree)
 
-pub type Parts = Map<Name, Part>
-
 // `upstream` is the next part toward the outside line, and none for the part that meets it.
 pub data NewPart { name: Name, upstream: Name? = none, purchase: Purchase }
 
 pub type Connection = households.Connection
-
-// What a newcomer pays, and who gets it. `charges` has the working for each part on their path,
-// from the household to the outside line.
-pub data Settlement { fee: Yen, refunds: Amounts, charges: Map<Name, Charge> }
+pub type Settlement = parts.Settlement
 
 pub data Account { household: Name, is_connected: Bool, paid: Yen, refunded: Yen }
 
@@ -332,185 +331,4 @@ fn wire(new_parts: [NewPart]) -> Tree {
   }
 
   tree
-}
-
-fn settle(edit parts: Parts, path: [Name], newcomer: Name, date: Date) -> Settlement {
-  proved require every j in 0..path.size {
-    every i in 0..j { path[i] != path[j] }
-  }
-
-  claim result.charges.keys() == path
-  claim result.fee == result.charges.values().sum(charge => charge.fee)
-  claim result.fee == result.refunds.values().sum() and amount_for(result.refunds, newcomer) == 0
-  claim every name, charge in result.charges {
-    (old parts).get(name) is some(part) and charge.is_fair(part, newcomer, date)
-  }
-
-  claim has_switched(parts, old parts, path, newcomer, true)
-  claim every name, charge in result.charges {
-    parts.has(name) and parts[name].has_admitted((old parts)[name], newcomer, charge)
-  }
-
-  claim every name: Name {
-    amount_for(result.refunds, name) == refunds_in(result.charges, name)
-  }
-
-  claim every name, _ in result.refunds { has_stake_in(old parts, path, name) }
-
-  claim every name: Name {
-    path.has(name) or identical(parts.get(name), (old parts).get(name))
-  }
-
-  claim every name: Name {
-    total_paid(parts, name)
-      == total_paid(old parts, name) + if name == newcomer { result.fee } else { 0 }
-  }
-
-  claim every name: Name {
-    total_refunded(parts, name)
-      == total_refunded(old parts, name) + amount_for(result.refunds, name)
-  }
-
-  var fee: Yen = 0, refunds = Amounts(), charges = Map<Name, Charge>()
-  for done, name in path {
-    invariant charges.keys() == path[..done]
-    invariant every other: Name {
-      charges.has(other) or identical(parts.get(other), (old parts).get(other))
-    }
-
-    invariant every other, charge in charges {
-      (old parts).get(other) is some(part) and charge.is_fair(part, newcomer, date)
-    }
-
-    invariant every other, charge in charges {
-      parts.has(other) and parts[other].has_admitted((old parts)[other], newcomer, charge)
-    }
-
-    invariant has_switched(parts, old parts, path[..done], newcomer, true)
-    invariant every other: Name { amount_for(refunds, other) == refunds_in(charges, other) }
-    invariant every other, _ in refunds { has_stake_in(old parts, path, other) }
-
-    invariant fee == charges.values().sum(charge => charge.fee)
-    invariant fee == refunds.values().sum() and amount_for(refunds, newcomer) == 0
-    invariant every other: Name {
-      total_paid(parts, other)
-        == total_paid(old parts, other) + if other == newcomer { fee } else { 0 }
-    }
-
-    invariant every other: Name {
-      total_refunded(parts, other) == total_refunded(old parts, other) + amount_for(refunds, other)
-    }
-
-    prove not charges.has(name)
-    charge = parts[name].admit(newcomer, date)
-    prove (old parts).has(name) and charge.is_fair((old parts)[name], newcomer, date)
-    prove every other, _ in charge.refunds { (old parts)[name].stake_of(other) > 0 }
-    prove every other, _ in charge.refunds { has_stake_in(old parts, path, other) }
-    fee += charge.fee
-    add_amounts(edit refunds, charge.refunds)
-    charges[name] = charge
-  }
-
-  Settlement { fee, refunds, charges }
-}
-
-spec fn has_right_users(parts: Parts, households: Households, tree: Tree) -> Bool {
-  every name, part in parts {
-    every household: Name {
-      part.is_used_by(household) == relies_on(households, tree, household, name)
-    }
-  }
-}
-
-// The household has started or stopped using the parts on the path, and nothing else has.
-spec fn has_switched(
-  parts: Parts,
-  earlier: Parts,
-  path: [Name],
-  household: Name,
-  is_user: Bool,
-) -> Bool {
-  opaque
-  every name: Name {
-    parts.has(name) == earlier.has(name)
-      and if parts.has(name) {
-        every other: Name {
-          parts[name].is_used_by(other)
-            == if other == household and path.has(name) {
-              is_user
-            } else {
-              earlier[name].is_used_by(other)
-            }
-        }
-      }
-  }
-}
-
-proof fn users_follow_plug(
-  parts: Parts,
-  earlier_parts: Parts,
-  plugs: Households,
-  earlier_plugs: Households,
-  tree: Tree,
-  household: Name,
-  at: Name,
-  path: [Name],
-  is_joining: Bool,
-) {
-  require has_right_users(earlier_parts, earlier_plugs, tree)
-  require has_switched(parts, earlier_parts, path, household, is_joining)
-  require every name: Name { path.has(name) == tree.leads_through(at, name) }
-  require every other: Name {
-    other == household or plug_of(plugs, other) == plug_of(earlier_plugs, other)
-  }
-
-  require plug_of(if is_joining { plugs } else { earlier_plugs }, household) == some(at)
-  require plug_of(if is_joining { earlier_plugs } else { plugs }, household) is none
-  claim has_right_users(parts, plugs, tree)
-}
-
-spec fn has_stake_in(parts: Parts, path: [Name], household: Name) -> Bool {
-  any name in path {
-    parts.get(name) is some(part) and part.stake_of(household) > 0
-  }
-}
-
-fn release(edit parts: Parts, path: [Name], user: Name) {
-  claim has_switched(parts, old parts, path, user, false)
-  claim has_same_stakes(parts, old parts)
-  claim every name: Name { total_paid(parts, name) == total_paid(old parts, name) }
-  claim every name: Name {
-    total_refunded(parts, name) == total_refunded(old parts, name)
-  }
-
-  for done, name in path {
-    invariant every other: Name { total_paid(parts, other) == total_paid(old parts, other) }
-    invariant every other: Name {
-      total_refunded(parts, other) == total_refunded(old parts, other)
-    }
-
-    invariant has_switched(parts, old parts, path[..done], user, false)
-    invariant has_same_stakes(parts, old parts)
-
-    parts[name].release(user)
-  }
-}
-
-spec fn has_same_stakes(parts: Parts, earlier: Parts) -> Bool {
-  every name: Name {
-    parts.has(name) == earlier.has(name)
-      and if parts.has(name) { parts[name].has_same_stakes(earlier[name]) }
-  }
-}
-
-spec fn refunds_in(charges: Map<Name, Charge>, household: Name) -> Int {
-  charges.values().sum(charge => amount_for(charge.refunds, household))
-}
-
-spec fn total_paid(parts: Parts, household: Name) -> Int {
-  parts.values().sum(part => part.paid_by(household))
-}
-
-spec fn total_refunded(parts: Parts, household: Name) -> Int {
-  parts.values().sum(part => part.refunded_to(household))
 }

@@ -1,4 +1,5 @@
 import ./helpers { amounts, day }
+import ./part { Charge }
 
 fn new_part(name: Name, upstream: Name?, cost: Yen, life_years: Int = 10) -> NewPart {
   NewPart { name, upstream, purchase: Purchase { cost, life_years } }

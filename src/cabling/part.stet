@@ -35,11 +35,14 @@ pub spec fn Charge.is_fair(self, part: Part, newcomer: Name, date: Date) -> Bool
 }
 
 // Each stake has lost value with the part, and then moved by just the fee and the refunds. The fee
-// is what brings the newcomer's stake up to an equal share, if it's below one.
+// is what brings the newcomer's stake up to an equal share, if it's below one, and they're a user.
 pub spec fn Part.has_admitted(self, earlier: Part, newcomer: Name, charge: Charge) -> Bool {
   opaque
   @equipment == earlier.equipment
     and charge.users > 0
+    and (every name: Name {
+      @is_used_by(name) == (name == newcomer or earlier.is_used_by(name))
+    })
     and charge.fee <= @stake_of(newcomer)
     and charge.fee == max(charge.value / charge.users - (@stake_of(newcomer) - charge.fee), 0)
     and every name: Name {
@@ -91,10 +94,6 @@ pub fn Part.admit(edit self, newcomer: Name, date: Date) -> Charge {
   claim @equipment == old @equipment and @valued_on == date
   claim result.is_fair(old self, newcomer, date)
   claim @has_admitted(old self, newcomer, result)
-  claim every name: Name {
-    @is_used_by(name) == (name == newcomer or (old self).is_used_by(name))
-  }
-
   claim result.refunds.values().sum() == result.fee and not result.refunds.has(newcomer)
   claim every name: Name {
     @paid_by(name) == (old self).paid_by(name) + if name == newcomer { result.fee } else { 0 }
