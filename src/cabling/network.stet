@@ -92,6 +92,10 @@ pub fn Network.join(edit self, date: Date, household: Name, at: Name) -> Settlem
     }
   }
 
+  claim if succeeds {
+    every name, charge in result.charges { charge.users == (old self).households_using(name) + 1 }
+  }
+
   // A household's refund is the sum of its refunds for the parts on the path, and for each of those
   // it gets no more than its stake.
   claim if succeeds {
@@ -136,6 +140,10 @@ pub fn Network.join(edit self, date: Date, household: Name, at: Name) -> Settlem
   }
 
   check_room(@turnover, worth)
+
+  prove every name in path { @parts[name].user_count() == @households_using(name) } by {
+    users_are_counted(self, name)
+  }
 
   settlement = settle(edit @parts, path, household, date)
   @households[household] = at
@@ -267,6 +275,23 @@ pub fn Network.account(self, household: Name) -> Account {
 pub spec fn Network.paid_by(self, household: Name) -> Int { total_paid(@parts, household) }
 
 pub spec fn Network.refunded_to(self, household: Name) -> Int { total_refunded(@parts, household) }
+
+// How many connected households have a path that runs through the part.
+pub spec fn Network.households_using(self, part: Name) -> Int {
+  @households.keys().count(household => relies_on(@households, @tree, household, part))
+}
+
+pub proof fn users_are_counted(network: Network, name: Name) {
+  require network.parts.has(name)
+  claim network.parts[name].user_count() == network.households_using(name)
+
+  part.count_users_among(network.parts[name], network.households.keys())
+  count_same(
+    network.households.keys(),
+    household => network.parts[name].is_used_by(household),
+    household => relies_on(network.households, network.tree, household, name),
+  )
+}
 
 // The accounts differ from the earlier ones by just these payments.
 pub spec fn Network.has_recorded(self, earlier: Network, payments: Amounts) -> Bool {

@@ -147,6 +147,21 @@ pub fn Part.users(self) -> List<Name> {
 
 pub fn Part.user_count(self) -> Size { @holdings.values().count(holding => holding.is_user) }
 
+pub proof fn count_users_among(part: Part, names: [Name]) {
+  require names.all_distinct(name => name)
+  require every name: Name {
+    if part.is_used_by(name) { names.has(name) }
+  }
+
+  claim part.user_count() == names.count(name => part.is_used_by(name))
+
+  held = part.holdings.entry_list().filter(entry => entry.value.is_user)
+  listed = names.filter(name => part.is_used_by(name))
+  prove held.size == part.user_count()
+  pigeonhole(held, entry => entry.key, listed)
+  pigeonhole(listed, name => name, held.map(entry => entry.key))
+}
+
 pub fn Part.paid_by(self, household: Name) -> Yen { holding_of(@holdings, household).paid }
 
 pub fn Part.refunded_to(self, household: Name) -> Yen {
