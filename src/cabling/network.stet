@@ -210,6 +210,9 @@ pub fn Network.replace(edit self, date: Date, name: Name, purchase: Purchase) ->
   check_room(@turnover, purchase.cost)
 
   @parts[name].replace(equipment, payments)
+  prove @parts[name].user_count() == users.size
+  prove every other: Name { @parts[name].is_used_by(other) == users.has(other) }
+  prove is_bought(@parts[name], purchase, date)
   @note_purchase(date, equipment.cost, payments)
   payments
 }
@@ -301,10 +304,23 @@ pub spec fn Network.has_recorded(self, earlier: Network, payments: Amounts) -> B
   }
 }
 
-// The part's equipment has the cost, date and life that were given.
+// The part's equipment has the cost, date and life that were given. Its stakes are what the
+// committee says was paid, or else its users' equal shares.
+pub spec fn is_bought(part: Part, purchase: Purchase, date: Date) -> Bool {
+  opaque
+  part.equipment.is_bought(purchase.cost, date, purchase.life_years)
+    and part.valued_on == date
+    and if purchase.paid_by is some(listed) {
+      part.is_owned_by(listed)
+    } else {
+      every name: Name {
+        purchase.is_equal_share(part.stake_of(name), part.is_used_by(name), part.user_count())
+      }
+    }
+}
+
 pub spec fn Network.has_bought(self, name: Name, purchase: Purchase, date: Date) -> Bool {
-  @parts.get(name) is some(part)
-    and part.equipment.is_bought(purchase.cost, date, purchase.life_years)
+  @parts.get(name) is some(part) and is_bought(part, purchase, date)
 }
 
 // The books of every other part are as they were.

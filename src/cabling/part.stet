@@ -64,9 +64,17 @@ pub fn Part.new(equipment: Equipment, users: [Name], payments: Amounts) -> Part 
   claim every name: Name { result.refunded_to(name) == 0 }
   claim result.is_owned_by(payments)
   claim every name: Name { result.is_used_by(name) == users.has(name) }
+  claim if users.all_distinct(name => name) { result.user_count() == users.size }
 
   var holdings = Holdings()
-  for user in users { holdings[user] = Holding { is_user: true } }
+  for done, user in users {
+    invariant every name: Name { holdings.has(name) == users[..done].has(name) }
+    invariant every _, holding in holdings { holding == Holding { is_user: true } }
+    invariant if users.all_distinct(name => name) { holdings.size == done }
+
+    holdings[user] = Holding { is_user: true }
+  }
+
   fund(edit holdings, payments)
   Part { equipment, valued_on: equipment.installed, holdings }
 }
@@ -81,6 +89,7 @@ pub fn Part.replace(edit self, equipment: Equipment, payments: Amounts) {
 
   claim every name: Name { @refunded_to(name) == (old self).refunded_to(name) }
   claim @is_owned_by(payments)
+  claim @user_count() == (old self).user_count()
   claim every name: Name { @is_used_by(name) == (old self).is_used_by(name) }
 
   write_down(edit @holdings, 0)
@@ -206,6 +215,8 @@ fn Holding.pay_in(edit self, amount: Yen) {
 
 fn fund(edit holdings: Holdings, payments: Amounts) {
   claim total_stake(holdings) == total_stake(old holdings) + payments.values().sum()
+  claim holdings.values().count(holding => holding.is_user)
+    == (old holdings).values().count(holding => holding.is_user)
   claim has_same_users(holdings, old holdings)
   claim every name: Name {
     holding_of(holdings, name).paid

@@ -1,7 +1,7 @@
 // Buying a cable or a switch, and who pays for it.
 import time { Date }
 import ./equipment { Equipment, Years }
-import ./money { Amounts, Name, Yen, apportion }
+import ./money { Amounts, Name, Yen, amount_for, apportion, is_in_proportion }
 import ./problem { Problem }
 
 // Without `paid_by`, the part's users pay equally, and the earlier ones pay the odd yen.
@@ -14,8 +14,29 @@ pub fn Purchase.equipment(self, part: Name, date: Date) -> Equipment {
   Equipment.of(@cost, date, @life_years) else fail Problem.life_too_long(part)
 }
 
+// The listed payments add up to the cost, or there are users to share it, or it's free.
+pub spec fn Purchase.is_covered(self, user_count: Int) -> Bool {
+  if @paid_by is some(listed) {
+    listed.values().sum() == @cost
+  } else {
+    user_count > 0 or @cost == 0
+  }
+}
+
+// A user pays the cost divided by the users, rounded down or up, and nobody else pays.
+pub spec fn Purchase.is_equal_share(self, amount: Int, is_user: Bool, user_count: Int) -> Bool {
+  if is_user { is_in_proportion(amount, 1, @cost, user_count) } else { amount == 0 }
+}
+
 pub fn Purchase.payments(self, part: Name, users: [Name]) -> Amounts {
+  claim succeeds == @is_covered(users.size)
   claim if succeeds { result.values().sum() == @cost }
+  claim if succeeds and @paid_by is some(listed) { identical(result, listed) }
+  claim if succeeds and @paid_by is none and users.all_distinct(user => user) {
+    every name: Name {
+      @is_equal_share(amount_for(result, name), users.has(name), users.size)
+    }
+  }
 
   if @paid_by is some(payments) {
     var unpaid = @cost
@@ -29,7 +50,15 @@ pub fn Purchase.payments(self, part: Name, users: [Name]) -> Amounts {
 
   if users.is_empty() and @cost > 0 { fail Problem.nobody_to_pay(part) }
   var payments = Amounts()
-  for at, amount in apportion(@cost, List.filled(users.size, Yen(1))) {
+  shares = apportion(@cost, List.filled(users.size, Yen(1)))
+  prove every share in shares { is_in_proportion(share, 1, @cost, users.size) }
+  for at, amount in shares {
+    invariant payments.values().sum() == shares[..at].sum()
+    invariant every name, _ in payments { users[..at].has(name) }
+    invariant if users.all_distinct(user => user) {
+      every i in 0..at { amount_for(payments, users[i]) == shares[i] }
+    }
+
     payments.get_or_insert(users[at], 0) += amount
   }
 
