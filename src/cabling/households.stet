@@ -30,6 +30,17 @@ pub spec fn has_same_plugs(households: Households, earlier: Households) -> Bool 
   }
 }
 
+// These households are plugged in where they say, and no others are.
+pub spec fn are_plugged_in(households: Households, connections: [Connection]) -> Bool {
+  (every connection in connections {
+    plug_of(households, connection.household) == some(connection.at)
+  })
+    and every name: Name {
+      plug_of(households, name) is none
+        or any connection in connections { connection.household == name }
+    }
+}
+
 pub fn open_accounts(edit households: Households, payments: Amounts) {
   claim has_same_plugs(households, old households)
 
@@ -49,8 +60,14 @@ pub fn plug_in(
     are_on_tree(households, tree) and lists_users(result, households, tree)
   }
 
+  claim if succeeds {
+    are_plugged_in(households, founders) and lists_none_twice(result)
+  }
+
   var users = Map<Name, List<Name>>()
-  for founder in founders {
+  for done, founder in founders {
+    invariant are_plugged_in(households, founders[..done])
+    invariant lists_none_twice(users)
     invariant are_on_tree(households, tree)
     invariant lists_users(users, households, tree)
 
@@ -64,6 +81,9 @@ pub fn plug_in(
 }
 
 fn add_user(edit users: Map<Name, List<Name>>, path: [Name], household: Name) {
+  proved require path.all_distinct(part => part) and lists_none_twice(users)
+  proved require every part: Name { not is_listed(users, part, household) }
+  claim lists_none_twice(users)
   claim every name: Name {
     every other: Name {
       is_listed(users, name, other)
@@ -72,6 +92,7 @@ fn add_user(edit users: Map<Name, List<Name>>, path: [Name], household: Name) {
   }
 
   for done, part in path {
+    invariant lists_none_twice(users)
     invariant every name: Name {
       every other: Name {
         is_listed(users, name, other)
@@ -79,6 +100,7 @@ fn add_user(edit users: Map<Name, List<Name>>, path: [Name], household: Name) {
       }
     }
 
+    prove not is_listed(users, part, household)
     users.get_or_insert(part, []).push(household)
   }
 }
@@ -93,4 +115,8 @@ pub spec fn lists_users(users: Map<Name, List<Name>>, households: Households, tr
       is_listed(users, part, household) == relies_on(households, tree, household, part)
     }
   }
+}
+
+pub spec fn lists_none_twice(users: Map<Name, List<Name>>) -> Bool {
+  every _, listed in users { listed.all_distinct(household => household) }
 }

@@ -2,7 +2,8 @@
 // happens to it in date order. An entry that's refused fails with a Problem, and changes nothing.
 import time { Date }
 import ./households {
-  Households, are_on_tree, has_same_plugs, open_accounts, plug_in, plug_of, relies_on,
+  Households, are_on_tree, are_plugged_in, has_same_plugs, open_accounts, plug_in, plug_of,
+  relies_on,
 }
 import ./money { Amounts, Name, Yen, amount_for }
 import ./part { Part }
@@ -39,6 +40,17 @@ pub data Account { household: Name, is_connected: Bool, paid: Yen, refunded: Yen
 // Starts the books on the day that the founders' equipment is installed. Each part has to be listed
 // after the one that's upstream of it.
 pub fn Network.found(date: Date, new_parts: [NewPart], founders: [Connection]) -> Network {
+  claim if succeeds { is_wired(result.tree, new_parts) and result.today == date }
+  claim if succeeds { are_plugged_in(result.households, founders) }
+  claim if succeeds {
+    every new_part in new_parts { result.has_bought(new_part.name, new_part.purchase, date) }
+  }
+
+  // The accounts show what was paid for those parts, and nothing else.
+  claim if succeeds {
+    every _, part in result.parts { part.has_no_past() }
+  }
+
   tree = wire(new_parts)
   var households = Households()
   users = plug_in(edit households, tree, founders)
@@ -52,12 +64,21 @@ pub fn Network.found(date: Date, new_parts: [NewPart], founders: [Connection]) -
 
     invariant has_same_plugs(households, founding)
     invariant has_right_users(parts, founding, tree)
+    invariant every _, part in parts { part.has_no_past() }
+    invariant every i in 0..done {
+      parts.get(new_parts[i].name) is some(part) and is_bought(part, new_parts[i].purchase, date)
+    }
 
     its_users = users.get(new_part.name) else []
     equipment = new_part.purchase.equipment(new_part.name, date)
     payments = new_part.purchase.payments(new_part.name, its_users)
     check_room(turnover, equipment.cost)
-    parts[new_part.name] = Part.new(equipment, its_users, payments)
+    part = Part.new(equipment, its_users, payments)
+    prove its_users.all_distinct(user => user)
+    prove is_bought(part, new_part.purchase, date)
+    prove part.has_no_past()
+    prove every i in 0..done { new_parts[i].name != new_part.name }
+    parts[new_part.name] = part
     open_accounts(edit households, payments)
     turnover += equipment.cost
   }
@@ -356,20 +377,25 @@ fn Network.note_purchase(edit self, date: Date, cost: Yen, payments: Amounts) {
 }
 
 fn wire(new_parts: [NewPart]) -> Tree {
-  claim if succeeds {
-    every name: Name {
-      result.upstream.has(name) == any new_part in new_parts { new_part.name == name }
-    }
-  }
+  claim if succeeds { is_wired(result, new_parts) }
 
   var tree = Tree.new()
   for done, new_part in new_parts {
-    invariant every name: Name {
-      tree.upstream.has(name) == any i in 0..done { new_parts[i].name == name }
-    }
+    invariant is_wired(tree, new_parts[..done])
 
     tree.add(new_part.name, new_part.upstream)
   }
 
   tree
+}
+
+// The tree has just these parts, each once, and with the neighbor that was given.
+pub spec fn is_wired(tree: Tree, new_parts: [NewPart]) -> Bool {
+  new_parts.all_distinct(new_part => new_part.name)
+    and (every new_part in new_parts {
+      tree.upstream.get(new_part.name) == some(new_part.upstream)
+    })
+    and every name, _ in tree.upstream {
+      any new_part in new_parts { new_part.name == name }
+    }
 }

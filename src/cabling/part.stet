@@ -191,6 +191,14 @@ pub spec fn Part.has_same_stakes(self, earlier: Part) -> Bool {
     and every name: Name { @stake_of(name) == earlier.stake_of(name) }
 }
 
+// Nobody has paid anything but their stake, or been refunded.
+pub spec fn Part.has_no_past(self) -> Bool {
+  opaque
+  every name: Name {
+    @paid_by(name) == @stake_of(name) and @refunded_to(name) == 0
+  }
+}
+
 // The only stakes are these payments.
 pub spec fn Part.is_owned_by(self, payments: Amounts) -> Bool {
   every name: Name { @stake_of(name) == amount_for(payments, name) }
