@@ -8,8 +8,8 @@ import ./households {
 import ./money { Amounts, Name, Yen, amount_for }
 import ./part { Part }
 import ./parts {
-  Parts, has_right_users, has_same_stakes, has_stake_in, refunds_in, release, settle, total_paid,
-  total_refunded, users_follow_plug,
+  Parts, are_valued_by, has_right_users, has_same_stakes, has_stake_in, refunds_in, release, settle,
+  total_paid, total_refunded, users_follow_plug, worth_of,
 }
 import ./problem { Problem }
 import ./purchase { Purchase }
@@ -26,6 +26,7 @@ pub type Network {
 }
   claim every name: Name { @parts.has(name) == @tree.upstream.has(name) }
   claim are_on_tree(@households, @tree)
+  claim are_valued_by(@parts, @today)
   // A part's users are just the connected households whose path runs through it.
   claim has_right_users(@parts, @households, @tree)
 
@@ -46,6 +47,10 @@ pub fn Network.found(date: Date, new_parts: [NewPart], founders: [Connection]) -
     every new_part in new_parts { result.has_bought(new_part.name, new_part.purchase, date) }
   }
 
+  claim if succeeds {
+    result.turnover == new_parts.sum(new_part => new_part.purchase.cost)
+  }
+
   // The accounts show what was paid for those parts, and nothing else.
   claim if succeeds {
     every _, part in result.parts { part.has_no_past() }
@@ -64,6 +69,8 @@ pub fn Network.found(date: Date, new_parts: [NewPart], founders: [Connection]) -
 
     invariant has_same_plugs(households, founding)
     invariant has_right_users(parts, founding, tree)
+    invariant turnover == new_parts[..done].sum(earlier => earlier.purchase.cost)
+    invariant every _, part in parts { part.valued_on == date }
     invariant every _, part in parts { part.has_no_past() }
     invariant every i in 0..done {
       parts.get(new_parts[i].name) is some(part) and is_bought(part, new_parts[i].purchase, date)
@@ -94,6 +101,15 @@ pub fn Network.join(edit self, date: Date, household: Name, at: Name) -> Settlem
       or (old self).plugged_into(household) is not none
       or not (old @tree).upstream.has(at)
       or fails :too_much_money)
+  claim if fails :too_much_money and (old @tree).path_from(at) returns path {
+    not (old self).has_room_for(worth_of(old @parts, path, date))
+  }
+
+  claim if succeeds {
+    (old self).has_room_for(worth_of(old @parts, result.charges.keys(), date))
+      and @turnover == old @turnover + result.fee
+  }
+
   claim if succeeds { @tree.is_path(at, result.charges.keys()) }
   claim if succeeds {
     result.fee == result.charges.values().sum(charge => charge.fee)
@@ -155,7 +171,10 @@ pub fn Network.join(edit self, date: Date, household: Name, at: Name) -> Settlem
 
   // The fee can't be more than the path is worth, and no later total can overflow if that fits.
   var worth = 0
-  for name in path {
+  for done, name in path {
+    invariant worth == worth_of(@parts, path[..done], date)
+
+    prove worth_of(@parts, path[..done + 1], date) <= worth_of(@parts, path, date)
     worth =
       worth.checked_add(@parts[name].equipment.value_on(date)) else fail Problem.too_much_money
   }
@@ -191,6 +210,7 @@ pub fn Network.leave(edit self, date: Date, household: Name) {
   claim every name: Name { @paid_by(name) == (old self).paid_by(name) }
   claim every name: Name { @refunded_to(name) == (old self).refunded_to(name) }
   claim has_same_stakes(@parts, old @parts)
+  claim @turnover == old @turnover
   claim identical(@tree, old @tree)
   claim if succeeds { @has_moved(old self, household, none) and @today == date }
 
@@ -216,6 +236,10 @@ pub fn Network.leave(edit self, date: Date, household: Name) {
 // Replaces a part's equipment, and returns who pays what. The old equipment is written off.
 pub fn Network.replace(edit self, date: Date, name: Name, purchase: Purchase) -> Amounts {
   claim if fails { identical(self, old self) }
+  claim succeeds
+    == ((old @parts).get(name) is some(part)
+      and (old self).can_buy(purchase, date, part.user_count()))
+  claim if succeeds { @turnover == old @turnover + purchase.cost }
   claim if succeeds { result.values().sum() == purchase.cost }
   claim if succeeds { @has_bought(name, purchase, date) and @today == date }
   claim if succeeds { @parts[name].is_owned_by(result) }
@@ -234,7 +258,9 @@ pub fn Network.replace(edit self, date: Date, name: Name, purchase: Purchase) ->
   prove @parts[name].user_count() == users.size
   prove every other: Name { @parts[name].is_used_by(other) == users.has(other) }
   prove is_bought(@parts[name], purchase, date)
-  @note_purchase(date, equipment.cost, payments)
+  open_accounts(edit @households, payments)
+  @turnover += equipment.cost
+  @today = date
   payments
 }
 
@@ -242,6 +268,10 @@ pub fn Network.replace(edit self, date: Date, name: Name, purchase: Purchase) ->
 // free, the purchase has to say who pays. That may be a household that's about to join.
 pub fn Network.install(edit self, date: Date, new_part: NewPart) -> Amounts {
   claim if fails { identical(self, old self) }
+  claim succeeds
+    == ((old @tree).can_add(new_part.name, new_part.upstream)
+      and (old self).can_buy(new_part.purchase, date, 0))
+  claim if succeeds { @turnover == old @turnover + new_part.purchase.cost }
   claim if succeeds { result.values().sum() == new_part.purchase.cost }
   claim if succeeds {
     @has_bought(new_part.name, new_part.purchase, date) and @today == date
@@ -272,7 +302,9 @@ pub fn Network.install(edit self, date: Date, new_part: NewPart) -> Amounts {
     }
   }
 
-  @note_purchase(date, equipment.cost, payments)
+  open_accounts(edit @households, payments)
+  @turnover += equipment.cost
+  @today = date
   payments
 }
 
@@ -344,6 +376,15 @@ pub spec fn Network.has_bought(self, name: Name, purchase: Purchase, date: Date)
   @parts.get(name) is some(part) and is_bought(part, purchase, date)
 }
 
+pub spec fn Network.can_buy(self, purchase: Purchase, date: Date, user_count: Int) -> Bool {
+  @today <= date
+    and date.year + purchase.life_years <= 9999
+    and purchase.is_covered(user_count)
+    and @has_room_for(purchase.cost)
+}
+
+pub spec fn Network.has_room_for(self, amount: Int) -> Bool { @turnover + amount < 1 << 63 }
+
 // The books of every other part are as they were.
 pub spec fn Network.differs_only_in(self, earlier: Network, names: [Name]) -> Bool {
   every name: Name {
@@ -368,12 +409,6 @@ fn Network.check_date(self, date: Date) {
 
 fn check_room(turnover: Yen, amount: Yen) {
   if amount > Int.max_value() - turnover { fail Problem.too_much_money }
-}
-
-fn Network.note_purchase(edit self, date: Date, cost: Yen, payments: Amounts) {
-  open_accounts(edit @households, payments)
-  @turnover += cost
-  @today = date
 }
 
 fn wire(new_parts: [NewPart]) -> Tree {

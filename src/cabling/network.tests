@@ -109,6 +109,18 @@ test "a join whose totals might not fit is refused" {
   expect network.join(date, "b", "hub") fails :too_much_money
 }
 
+test "the books stay exact up to the last yen that can be counted" {
+  date = day("2021-01-01")
+  half = Int.max_value() / 2
+  var network = Network.found(date, [new_part("hub", none, half)], [plug("a", "hub")])
+  network.leave(date, "a")
+  expect network.join(date, "b", "hub").refunds == amounts([("a", half)])
+  expect network.replace(date, "hub", Purchase { cost: 2, life_years: 1 }) fails :too_much_money
+  _ = network.replace(date, "hub", Purchase { cost: 1, life_years: 1 })
+  expect network.totals() == [("a", half, half), ("b", half + 1, 0)]
+  expect network.join(date, "c", "hub") fails :too_much_money
+}
+
 test "a household that leaves is bought out by the next to use its parts" {
   var network = building()
   date = day("2021-01-01")

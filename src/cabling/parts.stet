@@ -16,7 +16,9 @@ pub fn settle(edit parts: Parts, path: [Name], newcomer: Name, date: Date) -> Se
     every i in 0..j { path[i] != path[j] }
   }
 
+  proved require are_valued_by(parts, date)
   claim result.charges.keys() == path
+  claim are_valued_by(parts, date)
   claim result.fee == result.charges.values().sum(charge => charge.fee)
   claim result.fee == result.refunds.values().sum() and amount_for(result.refunds, newcomer) == 0
   claim every name, charge in result.charges {
@@ -51,6 +53,7 @@ pub fn settle(edit parts: Parts, path: [Name], newcomer: Name, date: Date) -> Se
   var fee: Yen = 0, refunds = Amounts(), charges = Map<Name, Charge>()
   for done, name in path {
     invariant charges.keys() == path[..done]
+    invariant are_valued_by(parts, date)
     invariant every other: Name {
       charges.has(other) or identical(parts.get(other), (old parts).get(other))
     }
@@ -127,6 +130,10 @@ pub fn release(edit parts: Parts, path: [Name], user: Name) {
   }
 }
 
+pub spec fn are_valued_by(parts: Parts, date: Date) -> Bool {
+  every _, part in parts { part.valued_on <= date }
+}
+
 pub spec fn has_right_users(parts: Parts, households: Households, tree: Tree) -> Bool {
   every name, part in parts {
     every household: Name {
@@ -170,6 +177,14 @@ pub spec fn has_same_stakes(parts: Parts, earlier: Parts) -> Bool {
     parts.has(name) == earlier.has(name)
       and if parts.has(name) { parts[name].has_same_stakes(earlier[name]) }
   }
+}
+
+pub spec fn worth_of(parts: Parts, path: [Name], date: Date) -> Int {
+  path.sum(name => if parts.get(name) is some(part) and part.equipment.installed <= date {
+    part.equipment.value_on(date)
+  } else {
+    0
+  })
 }
 
 pub spec fn refunds_in(charges: Map<Name, Charge>, household: Name) -> Int {
