@@ -12,6 +12,21 @@ pub spec fn equal_share(holders: [Holder]) -> Int {
   holders.sum(holder => holder.stake) / (holders.count(holder => holder.is_user) + 1)
 }
 
+// A refund never takes a user below an equal share, and nobody else gets one while a user still
+// holds more than a share and the odd yen.
+pub spec fn puts_users_first(holders: [Holder], refunds: [Yen], share: Int) -> Bool {
+  refunds.size == holders.size and every at, refunded in holders {
+    refunds[at] == 0
+      or if refunded.is_user {
+        refunded.stake - refunds[at] >= share
+      } else {
+        every i, holder in holders {
+          if holder.is_user { holder.stake - refunds[i] <= share + 1 }
+        }
+      }
+  }
+}
+
 // The newcomer pays for an equal share, less any stake that they already have. The fee goes first
 // to the users who now hold more than a share, and then to holders who don't use the part.
 pub fn divide(holders: [Holder], newcomer: Size) -> Division {
@@ -20,6 +35,7 @@ pub fn divide(holders: [Holder], newcomer: Size) -> Division {
   claim result.refunds.size == holders.size and result.refunds.sum() == result.fee
   claim result.refunds[newcomer] == 0
   claim every at, holder in holders { result.refunds[at] <= holder.stake }
+  claim puts_users_first(holders, result.refunds, equal_share(holders))
 
   value = holders.sum(holder => holder.stake)
   share = value / (holders.count(holder => holder.is_user) + 1)
@@ -27,6 +43,13 @@ pub fn divide(holders: [Holder], newcomer: Size) -> Division {
 
   // The newcomer's share was rounded down, so the odd yen stay with the earlier users.
   kept = apportion(value - share, holders.map(holder => Yen(if holder.is_user { 1 } else { 0 })))
+  spec user_count = holders.count(holder => holder.is_user)
+  prove holders.map(holder => Yen(if holder.is_user { 1 } else { 0 })).sum() == user_count
+  prove share * user_count <= value - share <= (share + 1) * user_count
+  prove every at, holder in holders {
+    if holder.is_user { share <= kept[at] <= share + 1 }
+  }
+
   surplus = List.filled_by(holders.size, at => {
     Yen(if holders[at].is_user { max(holders[at].stake - kept[at], 0) } else { 0 })
   })
@@ -43,6 +66,14 @@ pub fn divide(holders: [Holder], newcomer: Size) -> Division {
   owed_to_users = min(fee, surplus.sum())
   to_users = apportion(owed_to_users, surplus)
   to_others = apportion(fee - owed_to_users, unused)
+  prove if owed_to_users < fee {
+    every at in 0..holders.size { to_users[at] == surplus[at] }
+  }
+
+  prove if owed_to_users == fee {
+    every at in 0..holders.size { to_others[at] == 0 }
+  }
+
   Division { fee, refunds: List.filled_by(holders.size, at => Yen(to_users[at] + to_others[at])) }
 }
 

@@ -126,6 +126,7 @@ pub fn Network.join(edit self, date: Date, household: Name, at: Name) -> Settlem
   claim if succeeds {
     every name, charge in result.charges {
       @parts[name].has_admitted((old @parts)[name], household, charge)
+        and @parts[name].has_put_users_first((old @parts)[name], charge)
     }
   }
 

@@ -57,6 +57,20 @@ pub spec fn Part.has_admitted(self, earlier: Part, newcomer: Name, charge: Charg
     }
 }
 
+// A refund never takes a user below an equal share, and the users who hold more come first.
+pub spec fn Part.has_put_users_first(self, earlier: Part, charge: Charge) -> Bool {
+  opaque
+  charge.users > 0 and every name, _ in charge.refunds {
+    if earlier.is_used_by(name) {
+      @stake_of(name) >= charge.value / charge.users
+    } else {
+      every user: Name {
+        if earlier.is_used_by(user) { @stake_of(user) <= charge.value / charge.users + 1 }
+      }
+    }
+  }
+}
+
 pub fn Part.new(equipment: Equipment, users: [Name], payments: Amounts) -> Part {
   proved require payments.values().sum() == equipment.cost
   claim result.equipment == equipment and result.valued_on == equipment.installed
@@ -103,6 +117,7 @@ pub fn Part.admit(edit self, newcomer: Name, date: Date) -> Charge {
   claim @equipment == old @equipment and @valued_on == date
   claim result.is_fair(old self, newcomer, date)
   claim @has_admitted(old self, newcomer, result)
+  claim @has_put_users_first(old self, result)
   claim result.refunds.values().sum() == result.fee and not result.refunds.has(newcomer)
   claim every name: Name {
     @paid_by(name) == (old self).paid_by(name) + if name == newcomer { result.fee } else { 0 }
@@ -125,8 +140,22 @@ pub fn Part.admit(edit self, newcomer: Name, date: Date) -> Charge {
   prove holders.count(holder => holder.is_user) + 1 == users
   prove holders[seat].stake <= (old self).stake_of(newcomer)
   shares = division.divide(holders, seat)
+  spec seated = @holdings
   refunds = pay_out(edit @holdings, shares.refunds)
+  spec share = value / users
+  prove division.equal_share(holders) == share
+  proof users_come_first(seated, holders, shares.refunds, refunds, share)
   take_fee(edit @holdings, newcomer, shares.fee)
+  prove every name: Name {
+    holding_of(seated, name).is_user == (old self).is_used_by(name)
+  }
+
+  prove not (old self).is_used_by(newcomer)
+  prove every name: Name {
+    name == newcomer
+      or @stake_of(name) == holding_of(seated, name).stake - amount_for(refunds, name)
+  }
+
   Charge { value, users, fee: shares.fee, refunds }
 }
 
@@ -316,6 +345,8 @@ fn pay_out(edit holdings: Holdings, refunds: [Yen]) -> Amounts {
     if refund == 0 { not result.has((old holdings).key_at(at)) }
   }
 
+  claim every at, refund in refunds { amount_for(result, (old holdings).key_at(at)) == refund }
+
   claim every name: Name {
     holding_of(holdings, name).paid == holding_of(old holdings, name).paid
       and holding_of(holdings, name).refunded
@@ -337,4 +368,45 @@ fn pay_out(edit holdings: Holdings, refunds: [Yen]) -> Amounts {
   }
 
   by_household
+}
+
+// Says by name what `divide` claims by position.
+proof fn users_come_first(
+  holdings: Holdings,
+  holders: [Holder],
+  amounts: [Yen],
+  refunds: Amounts,
+  share: Int,
+) {
+  require holders.size == holdings.size and amounts.size == holdings.size
+  require every at in 0..holdings.size {
+    holders[at].stake == holdings.value_at(at).stake
+      and holders[at].is_user == holdings.value_at(at).is_user
+      and amount_for(refunds, holdings.key_at(at)) == amounts[at]
+  }
+
+  require every name, refund in refunds { refund > 0 and holdings.has(name) }
+  require division.puts_users_first(holders, amounts, share)
+  claim every name, refund in refunds {
+    if holding_of(holdings, name).is_user {
+      holding_of(holdings, name).stake - refund >= share
+    } else {
+      every user: Name {
+        if holding_of(holdings, user).is_user {
+          holding_of(holdings, user).stake - amount_for(refunds, user) <= share + 1
+        }
+      }
+    }
+  }
+
+  prove every name: Name {
+    if holdings.position(name) is some(at) {
+      holdings.key_at(at) == name
+        and holding_of(holdings, name).stake == holders[at].stake
+        and holding_of(holdings, name).is_user == holders[at].is_user
+        and amount_for(refunds, name) == amounts[at]
+    } else {
+      not holdings.has(name)
+    }
+  }
 }

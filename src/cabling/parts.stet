@@ -30,6 +30,10 @@ pub fn settle(edit parts: Parts, path: [Name], newcomer: Name, date: Date) -> Se
     parts.has(name) and parts[name].has_admitted((old parts)[name], newcomer, charge)
   }
 
+  claim every name, charge in result.charges {
+    parts[name].has_put_users_first((old parts)[name], charge)
+  }
+
   claim every name: Name {
     amount_for(result.refunds, name) == refunds_in(result.charges, name)
   }
@@ -64,6 +68,10 @@ pub fn settle(edit parts: Parts, path: [Name], newcomer: Name, date: Date) -> Se
 
     invariant every other, charge in charges {
       parts.has(other) and parts[other].has_admitted((old parts)[other], newcomer, charge)
+    }
+
+    invariant every other, charge in charges {
+      parts[other].has_put_users_first((old parts)[other], charge)
     }
 
     invariant every other: Name { amount_for(refunds, other) == refunds_in(charges, other) }
