@@ -43,6 +43,9 @@ pub spec fn are_plugged_in(households: Households, connections: [Connection]) ->
 
 pub fn open_accounts(edit households: Households, payments: Amounts) {
   claim has_same_plugs(households, old households)
+  claim every name: Name {
+    households.has(name) == ((old households).has(name) or payments.has(name))
+  }
 
   for household, _ in payments {
     if not households.has(household) { households[household] = none }

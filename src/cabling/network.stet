@@ -8,8 +8,8 @@ import ./households {
 import ./money { Amounts, Name, Yen, amount_for }
 import ./part { Part }
 import ./parts {
-  Parts, are_valued_by, has_right_users, has_same_stakes, has_stake_in, refunds_in, release, settle,
-  total_paid, total_refunded, users_follow_plug, worth_of,
+  Parts, all_have_accounts, are_valued_by, has_right_users, has_same_stakes, has_stake_in,
+  refunds_in, release, settle, total_paid, total_refunded, users_follow_plug, worth_of,
 }
 import ./problem { Problem }
 import ./purchase { Purchase }
@@ -27,6 +27,7 @@ pub type Network {
   claim every name: Name { @parts.has(name) == @tree.upstream.has(name) }
   claim are_on_tree(@households, @tree)
   claim are_valued_by(@parts, @today)
+  claim all_have_accounts(@parts, @households)
   // A part's users are just the connected households whose path runs through it.
   claim has_right_users(@parts, @households, @tree)
 
@@ -69,6 +70,7 @@ pub fn Network.found(date: Date, new_parts: [NewPart], founders: [Connection]) -
 
     invariant has_same_plugs(households, founding)
     invariant has_right_users(parts, founding, tree)
+    invariant all_have_accounts(parts, households)
     invariant turnover == new_parts[..done].sum(earlier => earlier.purchase.cost)
     invariant every _, part in parts { part.valued_on == date }
     invariant every _, part in parts { part.has_no_past() }
@@ -259,6 +261,12 @@ pub fn Network.replace(edit self, date: Date, name: Name, purchase: Purchase) ->
   prove @parts[name].user_count() == users.size
   prove every other: Name { @parts[name].is_used_by(other) == users.has(other) }
   prove is_bought(@parts[name], purchase, date)
+
+  // This step keeps the proof that every payer has an account short.
+  prove every other: Name {
+    total_paid(@parts, other) == total_paid(old @parts, other) + amount_for(payments, other)
+  }
+
   open_accounts(edit @households, payments)
   @turnover += equipment.cost
   @today = date
@@ -312,12 +320,25 @@ pub fn Network.install(edit self, date: Date, new_part: NewPart) -> Amounts {
 // The accounts of everyone who has joined or paid, in the order that they first did.
 pub fn Network.accounts(self) -> List<Account> {
   claim every account in result { account.refunded <= account.paid }
+  claim every account in result { @is_account(account) }
 
-  @households.keys().map(household => @account(household))
+  // Nobody is left out who has paid or is connected.
+  claim every name: Name {
+    if @paid_by(name) > 0 or @plugged_into(name) is not none {
+      any account in result { account.household == name }
+    }
+  }
+
+  accounts = @households.keys().map(household => @account(household))
+  prove every name: Name {
+    if @households.position(name) is some(at) { accounts[at].household == name }
+  }
+
+  accounts
 }
 
 pub fn Network.account(self, household: Name) -> Account {
-  claim result.paid == @paid_by(household) and result.refunded == @refunded_to(household)
+  claim result.household == household and @is_account(result)
   claim result.refunded <= result.paid
 
   var paid = 0, refunded = 0
@@ -327,6 +348,12 @@ pub fn Network.account(self, household: Name) -> Account {
   }
 
   Account { household, is_connected: @plugged_into(household) is not none, paid, refunded }
+}
+
+pub spec fn Network.is_account(self, account: Account) -> Bool {
+  account.paid == @paid_by(account.household)
+    and account.refunded == @refunded_to(account.household)
+    and account.is_connected == (@plugged_into(account.household) is not none)
 }
 
 pub spec fn Network.paid_by(self, household: Name) -> Int { total_paid(@parts, household) }

@@ -142,6 +142,10 @@ pub spec fn are_valued_by(parts: Parts, date: Date) -> Bool {
   every _, part in parts { part.valued_on <= date }
 }
 
+pub spec fn all_have_accounts(parts: Parts, households: Households) -> Bool {
+  every name: Name { households.has(name) or total_paid(parts, name) == 0 }
+}
+
 pub spec fn has_right_users(parts: Parts, households: Households, tree: Tree) -> Bool {
   every name, part in parts {
     every household: Name {
