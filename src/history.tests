@@ -22,6 +22,34 @@ test "each kind of event is entered" {
     == [(false, 600, 200), (true, 625, 200), (true, 425, 0), (false, 7, 0)]
 }
 
+test "a purchase's payers, cost and life reach the books, whatever kind it is" {
+  // It loses ¥100 a day, and c joins after 65 of them.
+  bought = `"cost": 36500, "life_years": 1, "paid_by": {"x": 29200, "y": 7300}`
+  (source, part) = each(
+    (hub_with("JOIN").replace(`"cost": 1200, "life_years": 10`, bought), "hub"),
+    (
+      hub_with(`{"date": "2021-01-01", "event": "replace", "part": "hub", ` + bought + "}, JOIN"),
+      "hub",
+    ),
+    (
+      hub_with(
+        `{"date": "2021-01-01", "event": "install", "part": "drop", "upstream": "hub", `
+          + bought
+          + "}, JOIN"
+      ),
+      "drop",
+    ),
+  )
+  join = c_joins.replace("2021-01-01", "2021-03-07").replace("hub", part)
+  var entries = List<Entry>()
+  _ = read_history(source.replace("JOIN", join)).replay(entry => entries.push(entry))
+  :joined(_, settlement) = entries[entries.size - 1] else panic("the last event is a join")
+  charge = settlement.charges[part]
+  expect charge.value == 30_000
+  expect charge.refunds.keys() == ["x", "y"]
+  expect charge.refunds.values() == [charge.fee * 4 / 5, charge.fee / 5]
+}
+
 test "a refusal says which event it's about" {
   expect read_history(hub_with("{c_joins},{c_joins}")).replay(_ => {}) fails :event(
     1,

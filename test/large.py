@@ -1,6 +1,7 @@
 #!/usr/bin/env python3
 # Runs a long history of a large building through the built program, $PROGRAM, and checks the rules
 # against the statement that it prints. An argument sets the number of events.
+import calendar
 import datetime
 import json
 import os
@@ -65,15 +66,35 @@ for block in output.stdout.decode().split("\n\n"):
         sections.append((rows[0], {}))
 assert len(sections) == len(events) + 2
 
+def value_on(date, installed, bought):
+    start = datetime.date.fromisoformat(installed)
+    year = start.year + bought["life_years"]
+    end = datetime.date(year, start.month, min(start.day, calendar.monthrange(year, start.month)[1]))
+    return bought["cost"] * max((end - datetime.date.fromisoformat(date)).days, 0) // (end - start).days
+
+
+equipment = {part["part"]: (str(founded), part) for part in parts}
+plugs = dict(founders)
+user_counts = Counter(part for at in plugs.values() for part in path_from(at))
 paid, refunded = Counter(), Counter()
 for event, (heading, tables) in zip([{"event": "found"}] + events, sections):
     for household, amount in tables.get("Paid", []):
         paid[household] += yen(amount)
+    if event["event"] == "replace":
+        equipment[event["part"]] = (event["date"], event)
+    if event["event"] == "leave":
+        user_counts.subtract(path_from(plugs.pop(event["household"])))
     if event["event"] != "join":
         continue
     fee, charges, refunds = yen(heading[-1]), tables["Part"], tables.get("Refund", [])
     assert [row[0] for row in charges] == path_from(event["at"]), heading
     assert all(yen(share) * int(users.replace(",", "")) <= yen(value) for _, value, users, share in charges), heading
+    plugs[event["household"]] = event["at"]
+    user_counts.update(path_from(event["at"]))
+    for part, value, users, share in charges:
+        assert yen(value) == value_on(event["date"], *equipment[part]), heading
+        assert int(users.replace(",", "")) == user_counts[part], heading
+        assert event["household"] in paid or yen(share) == yen(value) // user_counts[part], heading
     assert fee == sum(yen(row[3]) for row in charges) == sum(yen(row[1]) for row in refunds), heading
     paid[event["household"]] += fee
     for household, amount in refunds:
