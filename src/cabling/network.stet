@@ -9,7 +9,7 @@ import ./money { Amounts, Name, Yen, amount_for }
 import ./part { Part }
 import ./parts {
   Parts, all_have_accounts, are_valued_by, has_right_users, has_same_stakes, has_stake_in,
-  refunds_in, release, settle, total_paid, total_refunded, users_follow_plug, worth_of,
+  refunds_in, release, renew, settle, total_paid, total_refunded, users_follow_plug, worth_of,
 }
 import ./problem { Problem }
 import ./purchase { Purchase }
@@ -257,15 +257,10 @@ pub fn Network.replace(edit self, date: Date, name: Name, purchase: Purchase) ->
   payments = purchase.payments(name, users)
   check_room(@turnover, purchase.cost)
 
-  @parts[name].replace(equipment, payments)
+  renew(edit @parts, name, equipment, payments)
   prove @parts[name].user_count() == users.size
   prove every other: Name { @parts[name].is_used_by(other) == users.has(other) }
   prove is_bought(@parts[name], purchase, date)
-
-  // This step keeps the proof that every payer has an account short.
-  prove every other: Name {
-    total_paid(@parts, other) == total_paid(old @parts, other) + amount_for(payments, other)
-  }
 
   open_accounts(edit @households, payments)
   @turnover += equipment.cost

@@ -1,5 +1,6 @@
-// The books of all the parts, and how a join or a departure changes those on its path.
+// The books of all the parts, and how a join, a departure or a replacement changes them.
 import time { Date }
+import ./equipment { Equipment }
 import ./households { Households, plug_of, relies_on }
 import ./money { Amounts, Name, Yen, add_amounts, amount_for }
 import ./part { Charge, Part }
@@ -136,6 +137,20 @@ pub fn release(edit parts: Parts, path: [Name], user: Name) {
 
     parts[name].release(user)
   }
+}
+
+// This is a function of its own to keep the proof of `Network.replace` short.
+pub fn renew(edit parts: Parts, name: Name, equipment: Equipment, payments: Amounts) {
+  proved require payments.values().sum() == equipment.cost
+  claim every other: Name {
+    total_paid(parts, other) == total_paid(old parts, other) + amount_for(payments, other)
+  }
+
+  claim every other: Name {
+    total_refunded(parts, other) == total_refunded(old parts, other)
+  }
+
+  parts[name].replace(equipment, payments)
 }
 
 pub spec fn are_valued_by(parts: Parts, date: Date) -> Bool {
