@@ -70,8 +70,6 @@ pub fn plug_in(
   var users = Map<Name, List<Name>>()
   for done, founder in founders {
     invariant are_plugged_in(households, founders[..done])
-    invariant lists_none_twice(users)
-    invariant are_on_tree(households, tree)
     invariant lists_users(users, households, tree)
 
     if households.has(founder.household) { fail Problem.already_connected(founder.household) }

@@ -258,8 +258,6 @@ pub fn Network.replace(edit self, date: Date, name: Name, purchase: Purchase) ->
   check_room(@turnover, purchase.cost)
 
   renew(edit @parts, name, equipment, payments)
-  prove @parts[name].user_count() == users.size
-  prove every other: Name { @parts[name].is_used_by(other) == users.has(other) }
   prove is_bought(@parts[name], purchase, date)
 
   open_accounts(edit @households, payments)
@@ -324,12 +322,7 @@ pub fn Network.accounts(self) -> List<Account> {
     }
   }
 
-  accounts = @households.keys().map(household => @account(household))
-  prove every name: Name {
-    if @households.position(name) is some(at) { accounts[at].household == name }
-  }
-
-  accounts
+  @households.keys().map(household => @account(household))
 }
 
 pub fn Network.account(self, household: Name) -> Account {

@@ -195,7 +195,6 @@ pub proof fn count_users_among(part: Part, names: [Name]) {
 
   held = part.holdings.entry_list().filter(entry => entry.value.is_user)
   listed = names.filter(name => part.is_used_by(name))
-  prove held.size == part.user_count()
   pigeonhole(held, entry => entry.key, listed)
   pigeonhole(listed, name => name, held.map(entry => entry.key))
 }
@@ -396,17 +395,6 @@ proof fn users_come_first(
           holding_of(holdings, user).stake - amount_for(refunds, user) <= share + 1
         }
       }
-    }
-  }
-
-  prove every name: Name {
-    if holdings.position(name) is some(at) {
-      holdings.key_at(at) == name
-        and holding_of(holdings, name).stake == holders[at].stake
-        and holding_of(holdings, name).is_user == holders[at].is_user
-        and amount_for(refunds, name) == amounts[at]
-    } else {
-      not holdings.has(name)
     }
   }
 }
