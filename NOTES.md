@@ -16,6 +16,7 @@ SPEC.md is silent on these. Each has the answer that the program gives today.
 4. Nobody gets back more than they put in.
 5. Fully depreciated equipment costs nothing.
 6. An entry that's refused changes nobody's account.
+7. A refund goes only to someone who holds a stake in a part on the newcomer's path.
 
 ## Other rules
 - A part's value and a newcomer's share of it are both rounded down, so earlier users keep the odd yen.

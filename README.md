@@ -73,19 +73,49 @@ fn main() {
 
 ## What's proved, and what isn't
 
-These are proved of the library, for every call that returns:
+These are proved of the library, for every call that returns. A household's *stake* in a part is what
+it has paid toward the present equipment, less its refunds and its portion of the value that's lost.
 
+**Fees**
 - A joining fee is the sum of one charge for each part on the newcomer's path, and nothing else.
-- No charge is more than the part's value that day, divided by its users. For someone who has never
-  paid toward the part, it's exactly that, rounded down. Counting the users is only tested.
-- Each joining fee equals the refunds it funds, in whole yen, and none goes to the newcomer.
-- Nobody's account shows more refunded than paid. Each join, replacement and installation changes
-  the accounts by just the amounts that it returns, and a departure moves no money.
-- A part's value never rises as it ages, and it costs nothing from the day that its life ends.
-- A join, departure, replacement or installation that's refused changes nothing.
+- A charge is an equal share of the part's value that day, rounded down, less what the newcomer's
+  own stake in it is still worth, and never below ¥0. A stake that has been bought out or written
+  off counts for nothing.
+- The share is among the newcomer and the connected households whose path runs through the part.
+- A part's value falls in a straight line by the day, and never rises as it ages. It costs nothing
+  from the anniversary that ends its life.
 
-The rest is only tested. A slow model, run on generated histories, checks which contributor gets how
-much of a fee, who pays for a purchase, and that the tree, costs and lives are recorded as given.
-Examples check the reading of the file and the printed statement, and test/large.py checks the rules
-on the statement of a 40-floor building with 1,500 events. That the library doesn't panic isn't
-proved: its indexes, sums and preconditions are checked at run time.
+**Refunds**
+- Each joining fee equals the refunds it funds, in whole yen, and none goes to the newcomer.
+- A refund goes only to someone with a stake in a part on the newcomer's path, and is no more than
+  that stake. Stakes lose value in proportion to their size, each to within a yen.
+- A refund never takes a user's stake below an equal share. Nobody else is refunded for a part while
+  one of its users still holds more than a share and a yen.
+- Nobody's account shows more refunded than paid.
+
+**The books**
+- The founding records the tree and the founders as they were given, and an installation adds just
+  its one part. Nothing else changes the tree.
+- After the founding, a replacement or an installation, the part has the cost, date and life that
+  were given. It's paid for as `paid_by` says, or else by its users, in shares within a yen of equal.
+- A join plugs in just that household, where it asked, and a departure unplugs just that one.
+- A join changes no part that's off its path, and a replacement or an installation no other part.
+- The accounts begin with what was paid at the founding. Each join, replacement and installation
+  changes them by just the amounts that it returns, and a departure moves no money and no stake.
+  They leave out nobody who has paid or is connected.
+- A join, departure, replacement or installation is refused only for a reason that's in NOTES.md or
+  problem.stet, and then changes nothing.
+
+The rest is only tested:
+
+- A slow model, run on generated trees and histories, checks just how a refund is divided within
+  those limits, who gets each odd yen, the order of the accounts, and that a valid founding is
+  accepted. Examples check which problem a refusal names.
+- Generated histories check the limit in NOTES.md on how far the odd yen set two neighbors apart,
+  and an example reaches it.
+- The proofs stop at the library. Examples check that the command reads the file, passes it on and
+  prints the statement, and test/large.py checks the rules, values and numbers of users on the
+  statement of a 40-floor building with 1,500 events.
+
+That the library doesn't panic isn't proved: its indexes, sums and preconditions are checked at run
+time. An example takes the totals up to the last yen that can be counted.
