@@ -1,6 +1,5 @@
 // Runs generated histories through the library and through a slow model, which follows the words of
 // README.md and NOTES.md and shares no code with it.
-import arrays
 import time { Date }
 import ./helpers { day }
 import ./money { Amounts }
@@ -307,7 +306,7 @@ test "after an equal founding, households that join on one day bear the same cos
   days: Days,
   leavers: List<Who>,
 ) {
-  founding = small_building(arrays.map(costs, cost => Bill.split(cost)))
+  founding = small_building([:split(costs[0]), :split(costs[1]), :split(costs[2])])
   var (network, model) = found_both(founding) else panic("every part has a user")
   take_step(edit network, edit model, :wait(days))
   for who in leavers { take_step(edit network, edit model, :leave(who)) }
