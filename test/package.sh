@@ -1,0 +1,15 @@
+#!/bin/sh
+# Adds the library to an empty project, as a user would, and runs the demo there.
+set -eu
+project=$(cd "$(dirname "$0")/.." && pwd)
+
+stet new caller tool empty
+cd caller
+stet add "$project" sakura/cabling
+
+# Copies a source file, and has it import the library by the name that it was added under.
+adopt() { sed 's#^import [./a-z]*cabling[/a-z]*#import sakura/cabling#' "$project/$1" > "$2"; }
+
+adopt examples/demo.stet src/main.stet
+stet run src/main.stet > demo.txt
+printf '103 pays ¥12004\n101 gets ¥6002\n102 gets ¥6002\n' | diff - demo.txt
