@@ -1,5 +1,5 @@
 #!/bin/sh
-# Adds the library to an empty project, as a user would, and runs the demo there.
+# Adds the library to an empty project, as a user would, and runs the demo and the command there.
 set -eu
 project=$(cd "$(dirname "$0")/.." && pwd)
 
@@ -13,3 +13,10 @@ adopt() { sed 's#^import [./a-z]*cabling[/a-z]*#import sakura/cabling#' "$projec
 adopt examples/demo.stet src/main.stet
 stet run src/main.stet > demo.txt
 printf '103 pays ¥12004\n101 gets ¥6002\n102 gets ¥6002\n' | diff - demo.txt
+
+# The command makes every kind of entry and reads every result, so this fails if anything that a
+# caller needs is private.
+for module in main history statement; do adopt "src/$module.stet" "src/$module.stet"; done
+stet needs --fix
+stet run src/main.stet -- - < "$project/examples/sakura-heights.json" > statement.txt
+diff "$project/examples/sakura-heights.txt" statement.txt
