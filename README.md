@@ -48,14 +48,14 @@ a wrong command line or a file that can't be read, and 3 if the output couldn't 
 
 ## The library
 
-It's the folder src/cabling/, which uses no files, clock or network. Start from network.stet, whose
-`Network` has `found`, `join`, `leave`, `replace`, `install` and `accounts`. This is
-examples/demo.stet:
+Callers import cabling.stet, whose `Network` has `found`, `join`, `leave`, `replace`, `install` and
+`accounts`. The code is in src/cabling/, and uses no files, clock or network. In a project of your
+own, run `stet add THIS_FOLDER sakura/cabling`, with any scope in place of `sakura`, and write
+`import sakura/cabling`. This is examples/demo.stet:
 
 ```stet
+import cabling { Connection, Network, NewPart, Purchase }
 import time { Date }
-import /src/cabling/network { Connection, Network, NewPart }
-import /src/cabling/purchase { Purchase }
 
 fn main() {
   router = NewPart { name: "router", purchase: Purchase { cost: 60_000, life_years: 5 } }

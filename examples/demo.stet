@@ -1,6 +1,5 @@
+import cabling { Connection, Network, NewPart, Purchase }
 import time { Date }
-import /src/cabling/network { Connection, Network, NewPart }
-import /src/cabling/purchase { Purchase }
 
 fn main() {
   router = NewPart { name: "router", purchase: Purchase { cost: 60_000, life_years: 5 } }

@@ -1,11 +1,9 @@
 // The committee's file, and how it's entered in the library's books.
+import cabling {
+  Account, Amounts, Connection, Name, Network, NewPart, Problem, Purchase, Settlement, Years, Yen,
+}
 import json { Json }
 import time { Date }
-import ./cabling/equipment { Years }
-import ./cabling/money { Amounts, Name, Yen }
-import ./cabling/network { Account, Connection, Network, NewPart, Settlement }
-import ./cabling/problem { Problem }
-import ./cabling/purchase { Purchase }
 
 // `founders` gives the part that each founding household plugs into.
 pub data History is Json {

@@ -1,8 +1,7 @@
 // Lays out the books for people to read.
+import cabling { Account, Amounts, Settlement, Yen }
 import printf
 import unicode { Align }
-import ./cabling/money { Amounts, Yen }
-import ./cabling/network { Account, Settlement }
 import ./history { Entry, History }
 
 pub fn statement(history: History) -> Text {

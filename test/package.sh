@@ -8,7 +8,7 @@ cd caller
 stet add "$project" sakura/cabling
 
 # Copies a source file, and has it import the library by the name that it was added under.
-adopt() { sed 's#^import [./a-z]*cabling[/a-z]*#import sakura/cabling#' "$project/$1" > "$2"; }
+adopt() { sed 's#^import cabling#import sakura/cabling#' "$project/$1" > "$2"; }
 
 adopt examples/demo.stet src/main.stet
 stet run src/main.stet > demo.txt

@@ -2,8 +2,9 @@
 // README.md and NOTES.md and shares no code with it.
 import time { Date }
 import ./helpers { day }
+import ./households { Connection }
 import ./money { Amounts }
-import ./network { Account, Connection, Network, NewPart }
+import ./network { Account, Network, NewPart }
 import ./purchase { Purchase }
 
 // With so few households, steps often name the same one.

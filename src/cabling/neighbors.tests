@@ -1,6 +1,7 @@
 // How far the odd yen can set apart two neighbors who do everything together.
 import ./helpers { amounts, day }
-import ./network { Connection, Network, NewPart }
+import ./households { Connection }
+import ./network { Network, NewPart }
 import ./purchase { Purchase }
 
 fn net_cost(network: Network, household: Text) -> Int {

@@ -2,22 +2,23 @@
 // happens to it in date order. An entry that's refused fails with a Problem, and changes nothing.
 import time { Date }
 import ./households {
-  Households, are_on_tree, are_plugged_in, has_same_plugs, open_accounts, plug_in, plug_of,
-  relies_on,
+  Connection, Households, are_on_tree, are_plugged_in, has_same_plugs, open_accounts, plug_in,
+  plug_of, relies_on,
 }
 import ./money { Amounts, Name, Yen, amount_for }
 import ./part { Part }
 import ./parts {
-  Parts, all_have_accounts, are_valued_by, has_right_users, has_same_stakes, has_stake_in,
-  refunds_in, release, renew, settle, total_paid, total_refunded, users_follow_plug, worth_of,
+  Parts, Settlement, all_have_accounts, are_valued_by, has_right_users, has_same_stakes,
+  has_stake_in, refunds_in, release, renew, settle, total_paid, total_refunded, users_follow_plug,
+  worth_of,
 }
 import ./problem { Problem }
 import ./purchase { Purchase }
 import ./tree { Tree }
 
 pub type Network {
-  pub readonly tree: Tree,
-  pub readonly parts: Parts,
+  tree: Tree,
+  parts: Parts,
   households: Households,
   // The date of the latest entry.
   pub readonly today: Date,
@@ -34,14 +35,12 @@ pub type Network {
 // `upstream` is the next part toward the outside line, and none for the part that meets it.
 pub data NewPart { name: Name, upstream: Name? = none, purchase: Purchase }
 
-pub type Connection = households.Connection
-pub type Settlement = parts.Settlement
-
 pub data Account { household: Name, is_connected: Bool, paid: Yen, refunded: Yen }
 
 // Starts the books on the day that the founders' equipment is installed. Each part has to be listed
 // after the one that's upstream of it.
-pub fn Network.found(date: Date, new_parts: [NewPart], founders: [Connection]) -> Network {
+pub fn Network.found(date: Date, new_parts: [NewPart], founders: [Connection]) -> Network
+    fails Problem {
   claim if succeeds { is_wired(result.tree, new_parts) and result.today == date }
   claim if succeeds { are_plugged_in(result.households, founders) }
   claim if succeeds {
@@ -96,7 +95,7 @@ pub fn Network.found(date: Date, new_parts: [NewPart], founders: [Connection]) -
 }
 
 // Connects a household. To quote a fee without entering it, call this on a copy of the network.
-pub fn Network.join(edit self, date: Date, household: Name, at: Name) -> Settlement {
+pub fn Network.join(edit self, date: Date, household: Name, at: Name) -> Settlement fails Problem {
   claim if fails { identical(self, old self) }
   claim fails
     == (date < old @today
@@ -207,7 +206,7 @@ pub fn Network.join(edit self, date: Date, household: Name, at: Name) -> Settlem
 }
 
 // Disconnects a household. No money moves until later newcomers buy out its stakes.
-pub fn Network.leave(edit self, date: Date, household: Name) {
+pub fn Network.leave(edit self, date: Date, household: Name) fails Problem {
   claim if fails { identical(self, old self) }
   claim fails == (date < old @today or (old self).plugged_into(household) is none)
   claim every name: Name { @paid_by(name) == (old self).paid_by(name) }
@@ -237,7 +236,8 @@ pub fn Network.leave(edit self, date: Date, household: Name) {
 }
 
 // Replaces a part's equipment, and returns who pays what. The old equipment is written off.
-pub fn Network.replace(edit self, date: Date, name: Name, purchase: Purchase) -> Amounts {
+pub fn Network.replace(edit self, date: Date, name: Name, purchase: Purchase) -> Amounts
+    fails Problem {
   claim if fails { identical(self, old self) }
   claim succeeds
     == ((old @parts).get(name) is some(part)
@@ -268,7 +268,7 @@ pub fn Network.replace(edit self, date: Date, name: Name, purchase: Purchase) ->
 
 // Extends the tree by one part, and returns who pays what. It has no users yet, so unless it's
 // free, the purchase has to say who pays. That may be a household that's about to join.
-pub fn Network.install(edit self, date: Date, new_part: NewPart) -> Amounts {
+pub fn Network.install(edit self, date: Date, new_part: NewPart) -> Amounts fails Problem {
   claim if fails { identical(self, old self) }
   claim succeeds
     == ((old @tree).can_add(new_part.name, new_part.upstream)

@@ -24,7 +24,7 @@ pub data Charge { value: Yen, users: Size, fee: Yen, refunds: Amounts }
 // A newcomer pays an equal share of the part's present value, less what their own stake is still
 // worth. So without a stake it's exactly a share, and a part that has worn out is free.
 // Only someone with a stake is refunded, and by no more than that.
-pub spec fn Charge.is_fair(self, part: Part, newcomer: Name, date: Date) -> Bool {
+internal spec fn Charge.is_fair(self, part: Part, newcomer: Name, date: Date) -> Bool {
   part.equipment.installed <= date
     and @value == part.equipment.value_on(date)
     and @users == part.user_count() + 1

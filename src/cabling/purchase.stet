@@ -7,7 +7,7 @@ import ./problem { Problem }
 // Without `paid_by`, the part's users pay equally, and the earlier ones pay the odd yen.
 pub data Purchase { cost: Yen, life_years: Years, paid_by: Amounts? = none }
 
-pub fn Purchase.equipment(self, part: Name, date: Date) -> Equipment {
+internal fn Purchase.equipment(self, part: Name, date: Date) -> Equipment {
   claim fails == (date.year + @life_years > 9999)
   claim if succeeds { result.is_bought(@cost, date, @life_years) }
 
@@ -15,7 +15,7 @@ pub fn Purchase.equipment(self, part: Name, date: Date) -> Equipment {
 }
 
 // The listed payments add up to the cost, or there are users to share it, or it's free.
-pub spec fn Purchase.is_covered(self, user_count: Int) -> Bool {
+internal spec fn Purchase.is_covered(self, user_count: Int) -> Bool {
   if @paid_by is some(listed) {
     listed.values().sum() == @cost
   } else {
@@ -24,11 +24,16 @@ pub spec fn Purchase.is_covered(self, user_count: Int) -> Bool {
 }
 
 // A user pays the cost divided by the users, rounded down or up, and nobody else pays.
-pub spec fn Purchase.is_equal_share(self, amount: Int, is_user: Bool, user_count: Int) -> Bool {
+internal spec fn Purchase.is_equal_share(
+  self,
+  amount: Int,
+  is_user: Bool,
+  user_count: Int,
+) -> Bool {
   if is_user { is_in_proportion(amount, 1, @cost, user_count) } else { amount == 0 }
 }
 
-pub fn Purchase.payments(self, part: Name, users: [Name]) -> Amounts {
+internal fn Purchase.payments(self, part: Name, users: [Name]) -> Amounts {
   claim succeeds == @is_covered(users.size)
   claim if succeeds { result.values().sum() == @cost }
   claim if succeeds and @paid_by is some(listed) { identical(result, listed) }
