@@ -94,6 +94,8 @@ it has paid toward the present equipment, less its refunds and its portion of th
 - Nobody's account shows more refunded than paid.
 
 **The books**
+- A founding is accepted if its parts are listed in order and make a tree, each founder is listed
+  once and at one of them, every cost is covered, and the lives and the money can be counted.
 - The founding records the tree and the founders as they were given, and an installation adds just
   its one part. Nothing else changes the tree.
 - After the founding, a replacement or an installation, the part has the cost, date and life that
@@ -110,8 +112,8 @@ it has paid toward the present equipment, less its refunds and its portion of th
 The rest is only tested:
 
 - A slow model, run on generated trees and histories, checks just how a refund is divided within
-  those limits, who gets each odd yen, the order of the accounts, and that a valid founding is
-  accepted. Examples check which problem a refusal names.
+  those limits, who gets each odd yen, and the order of the accounts. Examples check which problem a
+  refusal names.
 - Generated histories check the limit in NOTES.md on how far the odd yen set two neighbors apart,
   and an example reaches it.
 - The proofs stop at the library. Examples check that the command reads the file, passes it on and

@@ -41,6 +41,12 @@ pub spec fn are_plugged_in(households: Households, connections: [Connection]) ->
     }
 }
 
+// No household is listed twice, and each is at a part of the tree.
+pub spec fn can_plug_in(tree: Tree, connections: [Connection]) -> Bool {
+  connections.all_distinct(connection => connection.household)
+    and every connection in connections { tree.upstream.has(connection.at) }
+}
+
 pub fn open_accounts(edit households: Households, payments: Amounts) {
   claim has_same_plugs(households, old households)
   claim every name: Name {
@@ -59,6 +65,7 @@ pub fn plug_in(
   founders: [Connection],
 ) -> Map<Name, List<Name>> {
   proved require households.is_empty()
+  claim if can_plug_in(tree, founders) { succeeds }
   claim if succeeds {
     are_on_tree(households, tree) and lists_users(result, households, tree)
   }
@@ -70,6 +77,7 @@ pub fn plug_in(
   var users = Map<Name, List<Name>>()
   for done, founder in founders {
     invariant are_plugged_in(households, founders[..done])
+    invariant every _, plug in households { plug is not none }
     invariant lists_users(users, households, tree)
 
     if households.has(founder.household) { fail Problem.already_connected(founder.household) }

@@ -2,8 +2,8 @@
 // happens to it in date order. An entry that's refused fails with a Problem, and changes nothing.
 import time { Date }
 import ./households {
-  Connection, Households, are_on_tree, are_plugged_in, has_same_plugs, open_accounts, plug_in,
-  plug_of, relies_on,
+  Connection, Households, are_on_tree, are_plugged_in, can_plug_in, has_same_plugs, open_accounts,
+  plug_in, plug_of, relies_on,
 }
 import ./money { Amounts, Name, Yen, amount_for }
 import ./part { Part }
@@ -41,6 +41,11 @@ pub data Account { household: Name, is_connected: Bool, paid: Yen, refunded: Yen
 // after the one that's upstream of it.
 pub fn Network.found(date: Date, new_parts: [NewPart], founders: [Connection]) -> Network
     fails Problem {
+  // A valid founding is accepted. `wire` returns for just the lists that meet `can_wire`.
+  claim if wire(new_parts) returns wired {
+    if can_plug_in(wired, founders) and can_buy_all(date, new_parts, wired, founders) { succeeds }
+  }
+
   claim if succeeds { is_wired(result.tree, new_parts) and result.today == date }
   claim if succeeds { are_plugged_in(result.households, founders) }
   claim if succeeds {
@@ -428,16 +433,39 @@ fn check_room(turnover: Yen, amount: Yen) {
 }
 
 fn wire(new_parts: [NewPart]) -> Tree {
+  claim succeeds == can_wire(new_parts)
   claim if succeeds { is_wired(result, new_parts) }
 
   var tree = Tree.new()
   for done, new_part in new_parts {
     invariant is_wired(tree, new_parts[..done])
+    invariant can_wire(new_parts[..done])
 
     tree.add(new_part.name, new_part.upstream)
   }
 
   tree
+}
+
+// No part is listed twice. The first meets the outside line, and each other follows its neighbor.
+spec fn can_wire(new_parts: [NewPart]) -> Bool {
+  new_parts.all_distinct(new_part => new_part.name) and every at, new_part in new_parts {
+    if new_part.upstream is some(neighbor) {
+      any i in 0..at { new_parts[i].name == neighbor }
+    } else {
+      at == 0
+    }
+  }
+}
+
+// Each part's cost is covered, and the lives and the money can be counted.
+spec fn can_buy_all(date: Date, new_parts: [NewPart], tree: Tree, founders: [Connection]) -> Bool {
+  new_parts.sum(new_part => new_part.purchase.cost) < 1 << 63 and every new_part in new_parts {
+    date.year + new_part.purchase.life_years <= 9999
+      and new_part.purchase.is_covered(
+        founders.count(founder => tree.leads_through(founder.at, new_part.name))
+      )
+  }
 }
 
 // The tree has just these parts, each once, and with the neighbor that was given.
