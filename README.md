@@ -91,6 +91,8 @@ it has paid toward the present equipment, less its refunds and its portion of th
   that stake. Stakes lose value in proportion to their size, each to within a yen.
 - A refund never takes a user's stake below an equal share. Nobody else is refunded for a part while
   one of its users still holds more than a share and a yen.
+- Nobody is passed over. Between two of a part's users, or two of its other contributors, the one
+  whose stake is worth as much or more is refunded as much or more, to within two yen.
 - Nobody's account shows more refunded than paid.
 
 **The books**

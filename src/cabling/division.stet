@@ -27,6 +27,19 @@ pub spec fn puts_users_first(holders: [Holder], refunds: [Yen], share: Int) -> B
   }
 }
 
+// Between two users, or two other holders, the one with the larger or equal stake isn't refunded
+// less, but for the odd yen.
+pub spec fn passes_nobody_over(holders: [Holder], refunds: [Yen], newcomer: Int) -> Bool {
+  opaque
+  refunds.size == holders.size and every i, holder in holders {
+    every j, other in holders {
+      if i != newcomer and holder.is_user == other.is_user and holder.stake >= other.stake {
+        refunds[i] + 2 >= refunds[j]
+      }
+    }
+  }
+}
+
 // The newcomer pays for an equal share, less any stake that they already have. The fee goes first
 // to the users who now hold more than a share, and then to holders who don't use the part.
 pub fn divide(holders: [Holder], newcomer: Size) -> Division {
@@ -36,6 +49,7 @@ pub fn divide(holders: [Holder], newcomer: Size) -> Division {
   claim result.refunds[newcomer] == 0
   claim every at, holder in holders { result.refunds[at] <= holder.stake }
   claim puts_users_first(holders, result.refunds, equal_share(holders))
+  claim passes_nobody_over(holders, result.refunds, newcomer)
 
   value = holders.sum(holder => holder.stake)
   share = value / (holders.count(holder => holder.is_user) + 1)
@@ -74,6 +88,8 @@ pub fn divide(holders: [Holder], newcomer: Size) -> Division {
     every at in 0..holders.size { to_others[at] == 0 }
   }
 
+  proof money.shares_follow_weights(to_users, surplus, owed_to_users)
+  proof money.shares_follow_weights(to_others, unused, fee - owed_to_users)
   Division { fee, refunds: List.filled_by(holders.size, at => Yen(to_users[at] + to_others[at])) }
 }
 

@@ -49,4 +49,18 @@ pub fn apportion(amount: Yen, weights: [Yen]) -> List<Yen> {
   shares.map(share => Yen(share.units))
 }
 
+// Of two weights, one that's at most a yen smaller gets a share that's at most two yen smaller.
+pub proof fn shares_follow_weights(shares: [Yen], weights: [Yen], amount: Int) {
+  require shares.size == weights.size and 0 <= amount <= weights.sum()
+  require every i in 0..weights.size {
+    is_in_proportion(shares[i], weights[i], amount, weights.sum())
+  }
+
+  claim every i in 0..weights.size {
+    every j in 0..weights.size {
+      if weights[i] + 1 >= weights[j] { shares[i] + 2 >= shares[j] }
+    }
+  }
+}
+
 type WholeUnits = Decimal(0)

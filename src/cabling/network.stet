@@ -133,6 +133,7 @@ pub fn Network.join(edit self, date: Date, household: Name, at: Name) -> Settlem
     every name, charge in result.charges {
       @parts[name].has_admitted((old @parts)[name], household, charge)
         and @parts[name].has_put_users_first((old @parts)[name], charge)
+        and @parts[name].has_passed_nobody_over(household, charge)
     }
   }
 

@@ -71,6 +71,23 @@ pub spec fn Part.has_put_users_first(self, earlier: Part, charge: Charge) -> Boo
   }
 }
 
+// Between two users, or two other holders, the one with the larger or equal stake isn't refunded
+// less, but for the odd yen. Stakes are compared as they were just before the refund.
+pub spec fn Part.has_passed_nobody_over(self, newcomer: Name, charge: Charge) -> Bool {
+  opaque
+  every name: Name {
+    every other: Name {
+      if name != newcomer
+          and other != newcomer
+          and @is_used_by(name) == @is_used_by(other)
+          and @stake_of(name) + amount_for(charge.refunds, name)
+            >= @stake_of(other) + amount_for(charge.refunds, other) {
+        amount_for(charge.refunds, name) + 2 >= amount_for(charge.refunds, other)
+      }
+    }
+  }
+}
+
 pub fn Part.new(equipment: Equipment, users: [Name], payments: Amounts) -> Part {
   proved require payments.values().sum() == equipment.cost
   claim result.equipment == equipment and result.valued_on == equipment.installed
@@ -118,6 +135,7 @@ pub fn Part.admit(edit self, newcomer: Name, date: Date) -> Charge {
   claim result.is_fair(old self, newcomer, date)
   claim @has_admitted(old self, newcomer, result)
   claim @has_put_users_first(old self, result)
+  claim @has_passed_nobody_over(newcomer, result)
   claim result.refunds.values().sum() == result.fee and not result.refunds.has(newcomer)
   claim every name: Name {
     @paid_by(name) == (old self).paid_by(name) + if name == newcomer { result.fee } else { 0 }
@@ -145,6 +163,7 @@ pub fn Part.admit(edit self, newcomer: Name, date: Date) -> Charge {
   spec share = value / users
   prove division.equal_share(holders) == share
   proof users_come_first(seated, holders, shares.refunds, refunds, share)
+  proof nobody_is_passed_over(seated, holders, shares.refunds, refunds, seat)
   take_fee(edit @holdings, newcomer, shares.fee)
   prove every name: Name {
     holding_of(seated, name).is_user == (old self).is_used_by(name)
@@ -394,6 +413,35 @@ proof fn users_come_first(
         if holding_of(holdings, user).is_user {
           holding_of(holdings, user).stake - amount_for(refunds, user) <= share + 1
         }
+      }
+    }
+  }
+}
+
+// Says by name what `passes_nobody_over` says by position.
+proof fn nobody_is_passed_over(
+  holdings: Holdings,
+  holders: [Holder],
+  amounts: [Yen],
+  refunds: Amounts,
+  seat: Int,
+) {
+  require holders.size == holdings.size
+    and amounts.size == holdings.size
+    and 0 <= seat < holdings.size
+  require every at in 0..holdings.size {
+    holders[at].stake == holdings.value_at(at).stake
+      and holders[at].is_user == holdings.value_at(at).is_user
+      and amount_for(refunds, holdings.key_at(at)) == amounts[at]
+  }
+
+  require division.passes_nobody_over(holders, amounts, seat)
+  claim every name, holding in holdings {
+    every other, theirs in holdings {
+      if name != holdings.key_at(seat)
+          and holding.is_user == theirs.is_user
+          and holding.stake >= theirs.stake {
+        amount_for(refunds, name) + 2 >= amount_for(refunds, other)
       }
     }
   }

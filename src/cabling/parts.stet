@@ -33,6 +33,7 @@ pub fn settle(edit parts: Parts, path: [Name], newcomer: Name, date: Date) -> Se
 
   claim every name, charge in result.charges {
     parts[name].has_put_users_first((old parts)[name], charge)
+      and parts[name].has_passed_nobody_over(newcomer, charge)
   }
 
   claim every name: Name {
@@ -73,6 +74,7 @@ pub fn settle(edit parts: Parts, path: [Name], newcomer: Name, date: Date) -> Se
 
     invariant every other, charge in charges {
       parts[other].has_put_users_first((old parts)[other], charge)
+        and parts[other].has_passed_nobody_over(newcomer, charge)
     }
 
     invariant every other: Name { amount_for(refunds, other) == refunds_in(charges, other) }
