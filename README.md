@@ -106,7 +106,7 @@ it has paid toward the present equipment, less its refunds and its portion of th
 - A join changes no part that's off its path, and a replacement or an installation no other part.
 - The accounts begin with what was paid at the founding. Each join, replacement and installation
   changes them by just the amounts that it returns, and a departure moves no money and no stake.
-  They leave out nobody who has paid or is connected.
+  They leave out nobody who has paid or is connected, and list nobody twice.
 - A join, departure, replacement or installation is refused exactly when it's out of date order, its
   household is already connected or isn't, its part is unknown or doesn't fit the tree, its cost
   isn't covered, or its life or its money can't be counted. Then it changes nothing.

@@ -320,6 +320,7 @@ pub fn Network.install(edit self, date: Date, new_part: NewPart) -> Amounts fail
 pub fn Network.accounts(self) -> List<Account> {
   claim every account in result { account.refunded <= account.paid }
   claim every account in result { @is_account(account) }
+  claim result.all_distinct(account => account.household)
 
   // Nobody is left out who has paid or is connected.
   claim every name: Name {
