@@ -121,6 +121,7 @@ The rest is only tested:
 - The proofs stop at the library. Examples check that the command reads the file, passes it on and
   prints the statement, and test/large.py checks the rules, values and numbers of users on the
   statement of a 40-floor building with 1,500 events.
+- test/package.sh adds the library to an empty project, and runs the demo and the command there.
 
 That the library doesn't panic isn't proved: its indexes, sums and preconditions are checked at run
 time. An example takes the totals up to the last yen that can be counted.

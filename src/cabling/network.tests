@@ -132,11 +132,30 @@ test "a household that leaves is bought out by the next to use its parts" {
   expect network.join(date, "e", "west").charges["west"].refunds == amounts([("c", 9000)])
 }
 
-test "a household that moves pays only for the parts that are new to it" {
+test "a household that moves pays nothing for a part in which it holds a full share" {
   var network = building()
   date = day("2021-01-01")
   network.leave(date, "a")
   expect network.join(date, "a", "west").refunds == amounts([("c", 4500)])
+}
+
+test "after a departure, a household that moves tops up its share, and one that stays doesn't" {
+  var network = building()
+  date = day("2021-01-01")
+  network.leave(date, "b")
+  network.leave(date, "a")
+  expect network.join(date, "a", "west").charges["router"]
+    == Charge { value: 36_000, users: 2, fee: 6000, refunds: amounts([("b", 6000)]) }
+  expect network.account("c").paid == building().account("c").paid
+}
+
+test "a payer whose name is spelled differently is another household" {
+  var network = building()
+  date = day("2021-01-01")
+  payer: Name = each("105 ", "１０５")
+  purchase = Purchase { cost: 8000, life_years: 18, paid_by: amounts([(payer, 8000)]) }
+  _ = network.install(date, NewPart { name: "drop", upstream: "east", purchase })
+  expect network.join(date, "105", "drop").charges["drop"].refunds == amounts([(payer, 8000)])
 }
 
 test "only a household that's connected can leave" {
