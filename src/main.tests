@@ -32,6 +32,15 @@ test "a mistake is pointed out, and no statement is printed" with scenarios {
   })
 }
 
+test "a history in which 105's cable is paid for under another spelling is refused" with scenarios {
+  with_tool(() => {
+    payer = each("１０５", "105 ")
+    run = run_command("-", input: example.replace(`"105": 8000`, "\"{payer}\": 8000"))
+    expect run.exit_code == 1 and run.stdout == ""
+    for words in ["events[4]", `"105"`, "\"{payer}\""] { expect run.stderr.contains(words) }
+  })
+}
+
 test "a file that can't be read" with scenarios {
   with_tool(() => {
     expect run_command("x")
