@@ -14,6 +14,7 @@ import ./parts {
 }
 import ./problem { Problem }
 import ./purchase { Purchase }
+import ./spellings { look_alike }
 import ./tree { Tree }
 
 pub type Network {
@@ -31,6 +32,10 @@ pub type Network {
   claim all_have_accounts(@parts, @households)
   // A part's users are just the connected households whose path runs through it.
   claim has_right_users(@parts, @households, @tree)
+  // No household has a second account under another spelling.
+  claim every name, _ in @households {
+    every other, _ in @households { not look_alike(name, other) }
+  }
 
 // `upstream` is the next part toward the outside line, and none for the part that meets it.
 pub data NewPart { name: Name, upstream: Name? = none, purchase: Purchase }

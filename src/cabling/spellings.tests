@@ -1,0 +1,36 @@
+test "width, case, whitespace and invisible characters don't change a name's look" {
+  (name, other) = each(
+    ("105", "１０５"),
+    ("105", "105 "),
+    ("105", "1\t0\u{2028}5\n"),
+    ("105", "105\u{200b}"),
+    ("105", "\u{202e}10\u{ad}5\u{3164}"),
+    ("Sato", "SATO"),
+    ("Strauß", "STRAUSS"),
+    ("㎒", "mhz"),
+    ("サトウ", "ｻﾄｳ"),
+    ("山田 太郎", "山田太郎"),
+    ("山田\u{3000}太郎", "山田 太郎"),
+    ("葛\u{e0100}西", "葛西"),
+  )
+  expect look_of(name) == look_of(other)
+}
+
+test "nor does typing a mark apart from its letter" {
+  expect look_of(each("ｺﾞﾄｳ", "コ\u{3099}トウ", "コ゛トウ", "ｺ ﾞﾄｳ")) == look_of("ゴトウ")
+  expect look_of("Rene\u{200b}\u{301}") == look_of("RENÉ")
+  expect look_of("\u{390}") == look_of("\u{3aa}\u{301}")
+}
+
+test "any other difference does" {
+  (name, other) = each(
+    ("105", "150"),
+    ("101", "101b"),
+    ("101", "1-01"),
+    ("101", "1O1"),
+    ("さとう", "サトウ"),
+    ("コトウ", "ゴトウ"),
+    ("Rene", "René"),
+  )
+  expect look_of(name) != look_of(other)
+}
