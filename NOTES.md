@@ -9,7 +9,6 @@ SPEC.md is silent on these. Each has the answer that the program gives today.
 - **Who pays for a part, or for its replacement?** The households that use it that day, equally, unless the committee says who paid how much. If the founders split the whole bill twelve ways, it has to say so for each part.
 - **What becomes of a part that's replaced early?** Its remaining value is written off, and nobody is refunded for it.
 - **Should a departure raise the price for whoever joins or moves next?** It does, since a share is among the present users. If three founders paid ¥12,000 each for a router and one leaves, a second who moves to another switch pays up to ¥6,000 more for that router, while the third pays nothing. A part's only user pays all that it's worth. The alternatives are to count those who left until they're bought out, or to charge a mover only for parts that are new to it.
-- **Should a name that's nearly another's be refused?** It's taken for a different household. If `paid_by` says `１０５`, or `105` with a space after it, then `105` is charged for its own cable when it joins, and the other spelling gets the refund. With the space, the two look the same in the statement. The alternative is to refuse names that differ only in width, case or spaces.
 
 ## Rules that always hold
 1. A newcomer pays only for equipment on their own path to the outside line.
@@ -19,6 +18,7 @@ SPEC.md is silent on these. Each has the answer that the program gives today.
 5. Fully depreciated equipment costs nothing.
 6. An entry that's refused changes nobody's account.
 7. A refund goes only to someone who holds a stake in a part on the newcomer's path.
+8. The books never have two households whose names look alike, as README.md defines that.
 
 ## Other rules
 - A part's value and a newcomer's share of it are both rounded down, so earlier users keep the odd yen.
@@ -30,7 +30,8 @@ SPEC.md is silent on these. Each has the answer that the program gives today.
 - Anyone may be named in `paid_by`, even if they never connect. They're refunded as a household that has left would be.
 - Entries on the same day take effect in the order given. One that's dated before the previous entry is refused, since it would change fees that are already settled.
 - A life is a whole number of years, at least 1, and has to end by the year 9999. One that begins on February 29 ends on February 28 in a common year.
-- Names can't be blank, and are compared exactly, so `101` and `１０１` are different households. A new family in an old flat needs a new name, or it inherits the old one's stakes.
+- Names are normalized again once their whitespace and invisible characters are removed, so `コ゛トウ`, typed with a separate voicing mark, looks like `ゴトウ`. Case folding is Unicode's full one, so `Strauß` looks like `STRAUSS`.
+- Names can't be blank. A new family in an old flat needs a new name, or it inherits the old one's stakes.
 - `account` gives an empty account for a name that the books have never seen.
 - The tree only grows, at its ends. A part can't be moved or removed.
 - An entry is refused if all the money ever paid might then pass 2^63 − 1 yen. For a join, that counts the whole value of its path.

@@ -43,6 +43,14 @@ prints who pays what at each event, and then everyone's account (examples/sakura
 A part's users pay its cost equally. To say otherwise, put `"paid_by": {"101": 5000, "102": 3000}`
 beside the `cost`. A part that nobody uses yet needs that, unless it's free.
 
+Spell each household's name the same way throughout. Two names *look alike* if they differ, but are
+the same after Unicode's NFKC normalization and case folding, with all whitespace and invisible
+(default ignorable) characters removed, as `105`, `１０５` and `1 05` are. A founding or an entry that
+would put two such names in the books is refused, and the message gives both. That covers founders,
+newcomers and every `paid_by`, even for ¥0, and those who have left or never connected. **Any other
+slip, such as `150` for `105`, still makes another household.** Names are kept, printed and looked
+up exactly as typed, and are never merged. The rule doesn't apply to the names of parts.
+
 Give `-` as the file to read standard input. The exit code is 1 for a mistake in the history, 2 for
 a wrong command line or a file that can't be read, and 3 if the output couldn't be written.
 
@@ -96,8 +104,12 @@ it has paid toward the present equipment, less its refunds and its portion of th
 - Nobody's account shows more refunded than paid.
 
 **The books**
+- They never have two households whose names look alike. A founder, a newcomer or anyone in a
+  `paid_by` is entered under the name as it was typed, and no name is ever dropped. Which names look
+  alike is only tested.
 - A founding is accepted if its parts are listed in order and make a tree, each founder is listed
-  once and at one of them, every cost is covered, and the lives and the money can be counted.
+  once and at one of them, every cost is covered, the lives and the money can be counted, and no
+  two of its households' names look alike.
 - The founding records the tree and the founders as they were given, and an installation adds just
   its one part. Nothing else changes the tree.
 - After the founding, a replacement or an installation, the part has the cost, date and life that
@@ -109,13 +121,15 @@ it has paid toward the present equipment, less its refunds and its portion of th
   They leave out nobody who has paid or is connected, and list nobody twice.
 - A join, departure, replacement or installation is refused exactly when it's out of date order, its
   household is already connected or isn't, its part is unknown or doesn't fit the tree, its cost
-  isn't covered, or its life or its money can't be counted. Then it changes nothing.
+  isn't covered, its life or its money can't be counted, or it would put two names that look alike
+  in the books. Then it changes nothing.
 
 The rest is only tested:
 
 - A slow model, run on generated trees and histories, checks just how a refund is divided within
   those limits, who gets each odd yen, and the order of the accounts. Examples check which problem a
   refusal names.
+- Examples and generated histories check which names look alike, and which don't.
 - Generated histories check the limit in NOTES.md on how far the odd yen set two neighbors apart,
   and an example reaches it.
 - The proofs stop at the library. Examples check that the command reads the file, passes it on and

@@ -34,10 +34,11 @@ test "a mistake is pointed out, and no statement is printed" with scenarios {
 
 test "a history in which 105's cable is paid for under another spelling is refused" with scenarios {
   with_tool(() => {
-    payer = each("１０５", "105 ")
-    run = run_command("-", input: example.replace(`"105": 8000`, "\"{payer}\": 8000"))
-    expect run.exit_code == 1 and run.stdout == ""
-    for words in ["events[4]", `"105"`, "\"{payer}\""] { expect run.stderr.contains(words) }
+    payer = each("１０５", "105 ", "105\u{3000}", "105\u{200b}")
+    expect run_command("-", input: example.replace(`"105": 8000`, "\"{payer}\": 8000")) == refusal(
+      "events[4]: the names \"{payer}\" and \"105\" differ only in width, case, spaces or "
+        + "invisible characters"
+    )
   })
 }
 

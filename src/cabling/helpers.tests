@@ -1,6 +1,9 @@
 import time { Date }
 import ./equipment { Equipment, Years }
+import ./households { Connection }
 import ./money { Amounts, Name, Yen }
+import ./network { Network, NewPart }
+import ./purchase { Purchase }
 
 pub fn day(text: Str) -> Date { Date.read(text) else panic("that isn't a date") }
 
@@ -9,3 +12,23 @@ pub fn bought(cost: Yen, date: Str, life: Years) -> Equipment {
 }
 
 pub fn amounts(pairs: [(Name, Yen)]) -> Amounts { Map.of_pairs(pairs) }
+
+pub const opening_day = Date { year: 2021, month: 4, day: 1 }
+
+// a and b are on the east switch, and c is on the west one. Both hang off the router.
+pub fn small_building() -> Network {
+  switch = Purchase { cost: 9000, life_years: 10 }
+  Network.found(
+    opening_day,
+    [
+      NewPart { name: "router", purchase: Purchase { cost: 36_000, life_years: 5 } },
+      NewPart { name: "east", upstream: "router", purchase: switch },
+      NewPart { name: "west", upstream: "router", purchase: switch },
+    ],
+    [
+      Connection { household: "a", at: "east" },
+      Connection { household: "b", at: "east" },
+      Connection { household: "c", at: "west" },
+    ],
+  )
+}

@@ -74,6 +74,8 @@ pub fn plug_in(
     are_plugged_in(households, founders) and lists_none_twice(result)
   }
 
+  claim every _, plug in households { plug is not none }
+
   var users = Map<Name, List<Name>>()
   for done, founder in founders {
     invariant are_plugged_in(households, founders[..done])

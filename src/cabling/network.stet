@@ -14,13 +14,14 @@ import ./parts {
 }
 import ./problem { Problem }
 import ./purchase { Purchase }
-import ./spellings { look_alike }
+import ./spellings { Spellings, has_look_alikes, look_alike }
 import ./tree { Tree }
 
 pub type Network {
   tree: Tree,
   parts: Parts,
   households: Households,
+  spellings: Spellings,
   // The date of the latest entry.
   pub readonly today: Date,
   // All that has ever been paid in. No other total is larger, so while this fits, they all do.
@@ -32,10 +33,9 @@ pub type Network {
   claim all_have_accounts(@parts, @households)
   // A part's users are just the connected households whose path runs through it.
   claim has_right_users(@parts, @households, @tree)
+  claim @spellings.are_those_of(@households)
   // No household has a second account under another spelling.
-  claim every name, _ in @households {
-    every other, _ in @households { not look_alike(name, other) }
-  }
+  claim not has_look_alikes(@households)
 
 // `upstream` is the next part toward the outside line, and none for the part that meets it.
 pub data NewPart { name: Name, upstream: Name? = none, purchase: Purchase }
@@ -48,11 +48,21 @@ pub fn Network.found(date: Date, new_parts: [NewPart], founders: [Connection]) -
     fails Problem {
   // A valid founding is accepted. `wire` returns for just the lists that meet `can_wire`.
   claim if wire(new_parts) returns wired {
-    if can_plug_in(wired, founders) and can_buy_all(date, new_parts, wired, founders) { succeeds }
+    if can_plug_in(wired, founders)
+        and can_buy_all(date, new_parts, wired, founders)
+        and can_name_all(new_parts, founders) {
+      succeeds
+    }
   }
 
   claim if succeeds { is_wired(result.tree, new_parts) and result.today == date }
   claim if succeeds { are_plugged_in(result.households, founders) }
+  claim if succeeds {
+    every name: Name {
+      result.households.has(name) == is_named(name, new_parts, founders)
+    }
+  }
+
   claim if succeeds {
     every new_part in new_parts { result.has_bought(new_part.name, new_part.purchase, date) }
   }
@@ -75,6 +85,10 @@ pub fn Network.found(date: Date, new_parts: [NewPart], founders: [Connection]) -
   for done, new_part in new_parts {
     invariant every name: Name {
       parts.has(name) == any i in 0..done { new_parts[i].name == name }
+    }
+
+    invariant every name: Name {
+      households.has(name) == is_named(name, new_parts[..done], founders)
     }
 
     invariant has_same_plugs(households, founding)
@@ -101,7 +115,10 @@ pub fn Network.found(date: Date, new_parts: [NewPart], founders: [Connection]) -
     turnover += equipment.cost
   }
 
-  Network { tree, parts, households, today: date, turnover }
+  var spellings = Spellings.new()
+  spellings.check(households.keys())
+  spellings.add(households.keys())
+  Network { tree, parts, households, spellings, today: date, turnover }
 }
 
 // Connects a household. To quote a fee without entering it, call this on a copy of the network.
@@ -111,6 +128,7 @@ pub fn Network.join(edit self, date: Date, household: Name, at: Name) -> Settlem
     == (date < old @today
       or (old self).plugged_into(household) is not none
       or not (old @tree).upstream.has(at)
+      or not (old @spellings).can_add([household])
       or fails :too_much_money)
   claim if fails :too_much_money and (old @tree).path_from(at) returns path {
     not (old self).has_room_for(worth_of(old @parts, path, date))
@@ -164,6 +182,7 @@ pub fn Network.join(edit self, date: Date, household: Name, at: Name) -> Settlem
   }
 
   claim if succeeds { @has_moved(old self, household, at) }
+  claim if succeeds { @has_added_names(old self, [household]) }
 
   // The books record just what the settlement says.
   claim if succeeds {
@@ -193,6 +212,7 @@ pub fn Network.join(edit self, date: Date, household: Name, at: Name) -> Settlem
   }
 
   check_room(@turnover, worth)
+  @spellings.check([household])
 
   prove every name in path { @parts[name].user_count() == @households_using(name) } by {
     users_are_counted(self, name)
@@ -200,6 +220,9 @@ pub fn Network.join(edit self, date: Date, household: Name, at: Name) -> Settlem
 
   settlement = settle(edit @parts, path, household, date)
   @households[household] = at
+  @spellings.add([household])
+  prove @spellings.are_those_of(@households)
+  prove not has_look_alikes(@households)
   proof users_follow_plug(
     @parts,
     old @parts,
@@ -226,6 +249,7 @@ pub fn Network.leave(edit self, date: Date, household: Name) fails Problem {
   claim @turnover == old @turnover
   claim identical(@tree, old @tree)
   claim if succeeds { @has_moved(old self, household, none) and @today == date }
+  claim @has_added_names(old self, [])
 
   @check_date(date)
   at = @plugged_into(household) else fail Problem.not_connected(household)
@@ -261,17 +285,27 @@ pub fn Network.replace(edit self, date: Date, name: Name, purchase: Purchase) ->
   claim @differs_only_in(old self, [name])
   claim has_same_plugs(@households, old @households)
   claim if succeeds { @has_recorded(old self, result) }
+  claim if succeeds { @has_added_names(old self, purchase.listed_payers()) }
 
   @check_date(date)
   users = (@parts.get(name) else fail Problem.unknown_part(name)).users()
   equipment = purchase.equipment(name, date)
   payments = purchase.payments(name, users)
   check_room(@turnover, purchase.cost)
+  @spellings.check(purchase.listed_payers())
+
+  prove every user in users { @households.has(user) }
+  prove every payer, _ in payments {
+    @households.has(payer) or purchase.listed_payers().has(payer)
+  }
+
+  prove every payer in purchase.listed_payers() { payments.has(payer) }
 
   renew(edit @parts, name, equipment, payments)
   prove is_bought(@parts[name], purchase, date)
 
   open_accounts(edit @households, payments)
+  @spellings.add(purchase.listed_payers())
   @turnover += equipment.cost
   @today = date
   payments
@@ -295,12 +329,19 @@ pub fn Network.install(edit self, date: Date, new_part: NewPart) -> Amounts fail
   claim @differs_only_in(old self, [new_part.name])
   claim has_same_plugs(@households, old @households)
   claim if succeeds { @has_recorded(old self, result) }
+  claim if succeeds {
+    @has_added_names(old self, new_part.purchase.listed_payers())
+  }
 
   @check_date(date)
   if @parts.has(new_part.name) { fail Problem.repeated_part(new_part.name) }
   equipment = new_part.purchase.equipment(new_part.name, date)
   payments = new_part.purchase.payments(new_part.name, [])
   check_room(@turnover, equipment.cost)
+  @spellings.check(new_part.purchase.listed_payers())
+  prove every payer: Name {
+    payments.has(payer) == new_part.purchase.listed_payers().has(payer)
+  }
 
   @tree.add(new_part.name, new_part.upstream)
   @parts[new_part.name] = Part.new(equipment, [], payments)
@@ -316,6 +357,7 @@ pub fn Network.install(edit self, date: Date, new_part: NewPart) -> Amounts fail
   }
 
   open_accounts(edit @households, payments)
+  @spellings.add(new_part.purchase.listed_payers())
   @turnover += equipment.cost
   @today = date
   payments
@@ -385,6 +427,13 @@ pub spec fn Network.has_recorded(self, earlier: Network, payments: Amounts) -> B
   }
 }
 
+// The books have these names and the earlier ones, each as it was typed, and no others.
+pub spec fn Network.has_added_names(self, earlier: Network, names: [Name]) -> Bool {
+  every name: Name {
+    @households.has(name) == (earlier.households.has(name) or names.has(name))
+  }
+}
+
 // The part's equipment has the cost, date and life that were given. Its stakes are what the
 // committee says was paid, or else its users' equal shares.
 pub spec fn is_bought(part: Part, purchase: Purchase, date: Date) -> Bool {
@@ -409,6 +458,7 @@ pub spec fn Network.can_buy(self, purchase: Purchase, date: Date, user_count: In
     and date.year + purchase.life_years <= 9999
     and purchase.is_covered(user_count)
     and @has_room_for(purchase.cost)
+    and @spellings.can_add(purchase.listed_payers())
 }
 
 pub spec fn Network.has_room_for(self, amount: Int) -> Bool { @turnover + amount < 1 << 63 }
@@ -473,6 +523,22 @@ spec fn can_buy_all(date: Date, new_parts: [NewPart], tree: Tree, founders: [Con
         founders.count(founder => tree.leads_through(founder.at, new_part.name))
       )
   }
+}
+
+// No two of the founders and the listed payers have names that look alike.
+spec fn can_name_all(new_parts: [NewPart], founders: [Connection]) -> Bool {
+  every name: Name {
+    every other: Name {
+      if is_named(name, new_parts, founders) and is_named(other, new_parts, founders) {
+        not look_alike(name, other)
+      }
+    }
+  }
+}
+
+pub spec fn is_named(name: Name, new_parts: [NewPart], founders: [Connection]) -> Bool {
+  (any founder in founders { founder.household == name })
+    or any new_part in new_parts { new_part.purchase.listed_payers().has(name) }
 }
 
 // The tree has just these parts, each once, and with the neighbor that was given.

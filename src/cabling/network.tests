@@ -149,15 +149,6 @@ test "after a departure, a household that moves tops up its share, and one that 
   expect network.account("c").paid == building().account("c").paid
 }
 
-test "a payer whose name is spelled differently is another household" {
-  var network = building()
-  date = day("2021-01-01")
-  payer: Name = each("105 ", "１０５")
-  purchase = Purchase { cost: 8000, life_years: 18, paid_by: amounts([(payer, 8000)]) }
-  _ = network.install(date, NewPart { name: "drop", upstream: "east", purchase })
-  expect network.join(date, "105", "drop").charges["drop"].refunds == amounts([(payer, 8000)])
-}
-
 test "only a household that's connected can leave" {
   var network = building()
   network.leave(day("2021-02-01"), "a")

@@ -8,6 +8,7 @@ pub type Problem =
   | missing_upstream(Name)
   | already_connected(Name)
   | not_connected(Name)
+  | names_look_alike(known: Name, new: Name)
   | life_too_long(Name)
   | nobody_to_pay(Name)
   | payments_dont_add_up(Name)
@@ -22,6 +23,9 @@ Problem is Shown {
       :missing_upstream(part) => "{part} needs an upstream part, since only the first has none"
       :already_connected(household) => "{household} is already connected"
       :not_connected(household) => "{household} isn't connected"
+      :names_look_alike(known, new) =>
+        "the names \"{known}\" and \"{new}\" differ only in width, case, spaces or invisible "
+          + "characters"
       :life_too_long(part) => "the life of {part} would end after the year 9999"
       :nobody_to_pay(part) => "nobody uses {part}, so paid_by has to say who paid for it"
       :payments_dont_add_up(part) => "the payments for {part} don't add up to its cost"

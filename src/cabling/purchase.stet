@@ -14,6 +14,11 @@ internal fn Purchase.equipment(self, part: Name, date: Date) -> Equipment {
   Equipment.of(@cost, date, @life_years) else fail Problem.life_too_long(part)
 }
 
+// The households that `paid_by` names, even for ¥0.
+internal fn Purchase.listed_payers(self) -> List<Name> {
+  if @paid_by is some(listed) { listed.keys() } else { [] }
+}
+
 // The listed payments add up to the cost, or there are users to share it, or it's free.
 internal spec fn Purchase.is_covered(self, user_count: Int) -> Bool {
   if @paid_by is some(listed) {
@@ -37,6 +42,10 @@ internal fn Purchase.payments(self, part: Name, users: [Name]) -> Amounts {
   claim succeeds == @is_covered(users.size)
   claim if succeeds { result.values().sum() == @cost }
   claim if succeeds and @paid_by is some(listed) { identical(result, listed) }
+  claim if succeeds and @paid_by is none {
+    every name, _ in result { users.has(name) }
+  }
+
   claim if succeeds and @paid_by is none and users.all_distinct(user => user) {
     every name: Name {
       @is_equal_share(amount_for(result, name), users.has(name), users.size)
