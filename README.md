@@ -5,8 +5,8 @@ and refunds the neighbors who paid for it. It comes with a small command.
 
 When a household joins, each cable and switch on its path to the outside line is valued as of that
 day, and divided equally among its users. The newcomer pays their share of each, and all of that
-money goes back to earlier contributors. NOTES.md has the choices that the committee should confirm,
-such as what happens to a household that leaves.
+money goes back to earlier contributors. NOTES.md has the rules in detail, such as what happens to a
+household that leaves.
 
 ## The command
 
