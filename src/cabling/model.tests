@@ -5,6 +5,7 @@ import ./helpers { day }
 import ./households { Connection }
 import ./money { Amounts }
 import ./network { Account, Network, NewPart }
+import ./parts { Settlement }
 import ./purchase { Purchase }
 
 // With so few households, steps often name the same one.
@@ -20,6 +21,7 @@ data Order { bill: Bill, life: Life }
 type Step =
   | wait(Days)
   | join(Who, at: u8)
+  | move(Who, to: u8)
   | leave(Who)
   | replace(part: u8, Order)
   | install(upstream: u8, Order)
@@ -212,6 +214,22 @@ fn found_both(founding: Founding) -> (Network, Model)? {
   (Network.found(model.today, new_parts, founders), model)
 }
 
+// Plugs the household into the model, where it pays for each part that it wasn't already using.
+fn expect_same_settlement(settlement: Settlement, edit model: Model, who: Who, at: Int) {
+  var refunds = Map<Text, Int>()
+  new_parts = model.path(at).filter(part => not model.is_user(who, part))
+  charges = new_parts.map(part => {
+    ("{part}", model.value(part), model.user_count(part) + 1, model.charge(who, part, edit refunds))
+  })
+
+  model.plugs[who] = at
+  expect settlement.charges.map((part, charge) => {
+    ("{part}", Int(charge.value), Int(charge.users), Int(charge.fee))
+  }) == charges
+
+  expect plain(settlement.refunds) == refunds
+}
+
 fn take_step(edit network: Network, edit model: Model, step: Step) {
   date = model.today
   match step {
@@ -223,23 +241,17 @@ fn take_step(edit network: Network, edit model: Model, step: Step) {
         return
       }
 
-      var refunds = Map<Text, Int>()
-      charges = model.path(at).map(part => {
-        (
-          "{part}",
-          model.value(part),
-          model.user_count(part) + 1,
-          model.charge(who, part, edit refunds),
-        )
-      })
-
-      model.plugs[who] = at
-      settlement = network.join(date, who.name, "{at}")
-      expect settlement.charges.map((part, charge) => {
-        ("{part}", Int(charge.value), Int(charge.users), Int(charge.fee))
-      }) == charges
-
-      expect plain(settlement.refunds) == refunds
+      expect_same_settlement(network.join(date, who.name, "{at}"), edit model, who, at)
+    }
+    :move(who, pick) => {
+      to = Int(pick) % model.parts.size
+      if not model.plugs.has(who) {
+        expect network.move(date, who.name, "{to}") fails :not_connected(_)
+      } else if model.plugs[who] == to {
+        expect network.move(date, who.name, "{to}") fails :already_there(_, _)
+      } else {
+        expect_same_settlement(network.move(date, who.name, "{to}"), edit model, who, to)
+      }
     }
     :leave(who) => if model.plugs.swap_remove(who) is none {
       expect network.leave(date, who.name) fails :not_connected(_)

@@ -35,7 +35,7 @@ test "the limit can be reached, with a yen for the purchase and a yen for each j
   }
 }
 
-// 101 and 102 are on the east switch throughout, and the others come and go.
+// 101 and 102 are on the east switch throughout, and the others come, move and go.
 type Other = a | b | c | d | e
 type Place = router | east | west
 type Life = Int where 1 <= it <= 10
@@ -44,7 +44,7 @@ type Days = Int where 0 <= it <= 400
 // The part's users share `cost`. If `others` lists payers, 101 and 102 each pay `cost` beside them.
 data Order { cost: u32, life: Life, others: Map<Other, u32>? }
 
-type Step = join(Other, Place) | leave(Other) | replace(Place, Order)
+type Step = join(Other, Place) | move(Other, Place) | leave(Other) | replace(Place, Order)
 
 fn Order.purchase(self) -> Purchase {
   others = @others else return Purchase { cost: @cost, life_years: @life }
@@ -53,7 +53,7 @@ fn Order.purchase(self) -> Purchase {
   Purchase { cost: paid_by.values().sum(), life_years: @life, paid_by }
 }
 
-test "neighbors differ by at most a yen for each purchase of a part, and each join through it" (
+test "neighbors differ by at most a yen for each purchase of a part, and each new user of it" (
   router: Order,
   east: Order,
   steps: List<(Days, Step)>,
@@ -86,6 +86,11 @@ test "neighbors differ by at most a yen for each purchase of a part, and each jo
         if network.plugged_into(other.name) is not none { network.leave(date, other.name) }
         _ = network.join(date, other.name, place.name)
         limit += if place == :east { 2 } else { 1 }
+      }
+      // A mover already uses the router.
+      :move(other, place) => if network.plugged_into(other.name) is some(at) and at != place.name {
+        _ = network.move(date, other.name, place.name)
+        if place == :east { limit += 1 }
       }
       :leave(other) => if network.plugged_into(other.name) is not none {
         network.leave(date, other.name)

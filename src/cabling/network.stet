@@ -200,18 +200,7 @@ pub fn Network.join(edit self, date: Date, household: Name, at: Name) -> Settlem
   @check_date(date)
   if @plugged_into(household) is not none { fail Problem.already_connected(household) }
   path = @tree.path_from(at)
-
-  // The fee can't be more than the path is worth, and no later total can overflow if that fits.
-  var worth = 0
-  for done, name in path {
-    invariant worth == worth_of(@parts, path[..done], date)
-
-    prove worth_of(@parts, path[..done + 1], date) <= worth_of(@parts, path, date)
-    worth =
-      worth.checked_add(@parts[name].equipment.value_on(date)) else fail Problem.too_much_money
-  }
-
-  check_room(@turnover, worth)
+  @check_room_for_fee(path, date)
   @spellings.check([household])
 
   prove every name in path { @parts[name].user_count() == @households_using(name) } by {
@@ -268,6 +257,24 @@ pub fn Network.leave(edit self, date: Date, household: Name) fails Problem {
     false,
   )
   @today = date
+}
+
+// Plugs a connected household into another part. It joins the parts that are new to it, and leaves
+// those that it no longer needs. The parts on both its paths are untouched.
+pub fn Network.move(edit self, date: Date, household: Name, to: Name) -> Settlement fails Problem {
+  @check_date(date)
+  from = @plugged_into(household) else fail Problem.not_connected(household)
+  if from == to { fail Problem.already_there(household, to) }
+  gained = @tree.branch(to, apart_from: from)
+  lost = @tree.branch(from, apart_from: to)
+  @check_room_for_fee(gained, date)
+
+  release(edit @parts, lost, household)
+  settlement = settle(edit @parts, gained, household, date)
+  @households[household] = to
+  @turnover += settlement.fee
+  @today = date
+  settlement
 }
 
 // Replaces a part's equipment, and returns who pays what. The old equipment is written off.
@@ -483,6 +490,20 @@ pub fn Network.plugged_into(self, household: Name) -> Name? { try @households.ge
 // An entry in the past would change fees that have already been settled.
 fn Network.check_date(self, date: Date) {
   if date < @today { fail Problem.out_of_order(@today) }
+}
+
+// A fee can't be more than its parts are worth, and no later total can overflow if that fits.
+fn Network.check_room_for_fee(self, path: [Name], date: Date) {
+  var worth = 0
+  for done, name in path {
+    invariant worth == worth_of(@parts, path[..done], date)
+
+    prove worth_of(@parts, path[..done + 1], date) <= worth_of(@parts, path, date)
+    worth =
+      worth.checked_add(@parts[name].equipment.value_on(date)) else fail Problem.too_much_money
+  }
+
+  check_room(@turnover, worth)
 }
 
 fn check_room(turnover: Yen, amount: Yen) {

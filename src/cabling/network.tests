@@ -132,14 +132,14 @@ test "a household that leaves is bought out by the next to use its parts" {
   expect network.join(date, "e", "west").charges["west"].refunds == amounts([("c", 9000)])
 }
 
-test "a household that moves pays nothing for a part in which it holds a full share" {
+test "a household that leaves and rejoins pays nothing for a part in which it holds a full share" {
   var network = building()
   date = day("2021-01-01")
   network.leave(date, "a")
   expect network.join(date, "a", "west").refunds == amounts([("c", 4500)])
 }
 
-test "after a departure, a household that moves tops up its share, and one that stays doesn't" {
+test "after a departure, a household that rejoins tops up its share, and one that stays doesn't" {
   var network = building()
   date = day("2021-01-01")
   network.leave(date, "b")

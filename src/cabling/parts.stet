@@ -1,4 +1,4 @@
-// The books of all the parts, and how a join, a departure or a replacement changes them.
+// The books of all the parts, and how a join, a move, a departure or a replacement changes them.
 import time { Date }
 import ./equipment { Equipment }
 import ./households { Households, plug_of, relies_on }
@@ -9,7 +9,7 @@ import ./tree { Tree }
 pub type Parts = Map<Name, Part>
 
 // What a newcomer pays, and who gets it. `charges` has the working for each part on their path,
-// from the household to the outside line.
+// from the household to the outside line. For a move, it has just the parts that are new to them.
 pub data Settlement { fee: Yen, refunds: Amounts, charges: Map<Name, Charge> }
 
 pub fn settle(edit parts: Parts, path: [Name], newcomer: Name, date: Date) -> Settlement {

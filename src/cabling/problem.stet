@@ -8,6 +8,7 @@ pub type Problem =
   | missing_upstream(Name)
   | already_connected(Name)
   | not_connected(Name)
+  | already_there(household: Name, part: Name)
   | names_look_alike(known: Name, new: Name)
   | life_too_long(Name)
   | nobody_to_pay(Name)
@@ -23,6 +24,7 @@ Problem is Shown {
       :missing_upstream(part) => "{part} needs an upstream part, since only the first has none"
       :already_connected(household) => "{household} is already connected"
       :not_connected(household) => "{household} isn't connected"
+      :already_there(household, part) => "{household} is already plugged into {part}"
       :names_look_alike(known, new) =>
         "the names \"{known}\" and \"{new}\" differ only in width, case, spaces or invisible "
           + "characters"

@@ -88,6 +88,12 @@ pub fn Tree.path_from(self, start: Name) -> List<Name> {
   path
 }
 
+// The path from `start`, as far as it runs apart from the other one.
+pub fn Tree.branch(self, start: Name, apart_from: Name) -> List<Name> {
+  other_path = Set.of(@path_from(apart_from))
+  @path_from(start).filter(part => not other_path.has(part))
+}
+
 proof fn never_revisits(tree: Tree, start: Name, path: [Name], i: Int, j: Int) {
   require tree.is_path(start, path) and 0 <= i < j < path.size
   decreases path.size - j
