@@ -13,7 +13,7 @@ household that leaves.
     stet build
     tmp/main examples/sakura-heights.json
 
-That file is the history of a building with twelve founders, and shows every field. The command
+That file is the history of a building with twelve founders, and shows every event but a move. The command
 prints who pays what at each event, and then everyone's account (examples/sakura-heights.txt):
 
     2024-04-10  205 joins at switch-2 for ¥13,014
@@ -36,12 +36,19 @@ prints who pays what at each event, and then everyone's account (examples/sakura
 | Event | Its fields |
 |-|-|
 | `join` | `household`, and the part that it plugs in `at` |
+| `move` | `household`, and the part that it moves `to` |
 | `leave` | `household` |
 | `replace` | `part`, `cost`, `life_years` |
 | `install` | `part`, `upstream`, `cost`, `life_years`, for a new branch of the tree |
 
 A part's users pay its cost equally. To say otherwise, put `"paid_by": {"101": 5000, "102": 3000}`
 beside the `cost`. A part that nobody uses yet needs that, unless it's free.
+
+Use a `move` when a connected household changes switches. It pays as a newcomer would for the parts
+that are new to it, and nothing for those that it was already using. It keeps its stake in any that
+it stops using, for later newcomers to buy out. Use `leave` only when it really disconnects. If it
+then joins again, even on the same day, it's a newcomer to its whole path. Its stakes count toward
+its shares, but it has to top up any share that has risen because others have left.
 
 Spell each household's name the same way throughout. Two names *look alike* if they differ, but are
 the same after Unicode's NFKC normalization and case folding, with all whitespace and invisible
@@ -56,10 +63,10 @@ a wrong command line or a file that can't be read, and 3 if the output couldn't 
 
 ## The library
 
-Callers import cabling.stet, whose `Network` has `found`, `join`, `leave`, `replace`, `install` and
-`accounts`. The code is in src/cabling/, and uses no files, clock or network. In a project of your
-own, run `stet add THIS_FOLDER sakura/cabling`, with any scope in place of `sakura`, and write
-`import sakura/cabling`. This is examples/demo.stet:
+Callers import cabling.stet, whose `Network` has `found`, `join`, `move`, `leave`, `replace`,
+`install` and `accounts`. The code is in src/cabling/, and uses no files, clock or network. In a
+project of your own, run `stet add THIS_FOLDER sakura/cabling`, with any scope in place of `sakura`,
+and write `import sakura/cabling`. This is examples/demo.stet:
 
 ```stet
 import cabling { Connection, Network, NewPart, Purchase }

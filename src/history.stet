@@ -15,11 +15,12 @@ pub data History is Json {
 
 pub data FirstPart { part: Name, upstream: Name?, cost: Yen, life_years: Years, paid_by: Amounts? }
 
-pub type Event = join(Join) | leave(Leave) | replace(Replace) | install(Install)
+pub type Event = join(Join) | move(Move) | leave(Leave) | replace(Replace) | install(Install)
 
 pub Event is Json { tag = :member("event") }
 
 pub data Join { date: Date, household: Name, at: Name }
+pub data Move { date: Date, household: Name, to: Name }
 pub data Leave { date: Date, household: Name }
 pub data Replace { date: Date, part: Name, cost: Yen, life_years: Years, paid_by: Amounts? }
 
@@ -36,6 +37,7 @@ pub data Install {
 pub type Entry =
   | founded(Date, Amounts)
   | joined(Join, Settlement)
+  | moved(Move, Settlement)
   | left(Leave)
   | replaced(Replace, Amounts)
   | installed(Install, Amounts)
@@ -82,6 +84,7 @@ fn History.found(self) -> Network {
 fn enter(edit network: Network, event: Event) -> Entry {
   match event {
     :join(join) => :joined(join, network.join(join.date, join.household, join.at))
+    :move(move) => :moved(move, network.move(move.date, move.household, move.to))
     :leave(leave) => {
       network.leave(leave.date, leave.household)
       :left(leave)

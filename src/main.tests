@@ -42,6 +42,59 @@ test "a history in which 105's cable is paid for under another spelling is refus
   })
 }
 
+// The example's building, with these events in place of its own.
+fn example_with(events: [Text]) -> Text {
+  example.cut_text(`"events"`).0 + `"events": [` + events.join(",") + "]}"
+}
+
+fn move_303(to: Str) -> Text {
+  `{"date": "2022-06-01", "event": "move", "household": "303", "to": "TO"}`.replace("TO", to)
+}
+
+test "a move is printed with the parts that are new to the mover" with scenarios {
+  with_tool(() => {
+    leave = `{"date": "2022-04-01", "event": "leave", "household": "WHO"}`
+    departures = ["202", "301", "302"].map(household => leave.replace("WHO", household))
+    output = run_command("-", input: example_with(departures + [move_303("switch-2")])).stdout
+    expect output.contains("""
+      2022-04-01  302 leaves
+
+      2022-06-01  303 moves to switch-2 for ¥5,300
+
+        Part        Value  Users     Fee
+        switch-2  ¥21,200      4  ¥5,300
+
+        Refund to  Amount
+        202        ¥5,300
+
+      Accounts
+      """)
+  })
+}
+
+test "a move's table is left out if it has no rows" with scenarios {
+  with_tool(() => {
+    events = [move_303("router"), move_303("riser-2")]
+    expect run_command("-", input: example_with(events)).stdout.contains("""
+      2022-06-01  303 moves to router for ¥0
+
+      2022-06-01  303 moves to riser-2 for ¥0
+
+        Part       Value  Users  Fee
+        riser-2  ¥59,852      8   ¥0
+
+      Accounts
+      """)
+  })
+}
+
+test "a move to where the household already is gets pointed out" with scenarios {
+  with_tool(() => {
+    expect run_command("-", input: example_with([move_303("switch-3")]))
+      == refusal("events[0]: 303 is already plugged into switch-3")
+  })
+}
+
 test "a file that can't be read" with scenarios {
   with_tool(() => {
     expect run_command("x")

@@ -14,11 +14,10 @@ fn describe(entry: Entry) -> Text {
   match entry {
     :founded(date, payments) =>
       heading("{date}  The network is founded for {total(payments)}") + amounts("Paid by", payments)
-    :joined(join, settlement) => heading(
-      "{join.date}  {join.household} joins at {join.at} for {yen(settlement.fee)}"
-    )
-      + charges(settlement)
-      + amounts("Refund to", settlement.refunds)
+    :joined(join, settlement) =>
+      settled("{join.date}  {join.household} joins at {join.at}", settlement)
+    :moved(move, settlement) =>
+      settled("{move.date}  {move.household} moves to {move.to}", settlement)
     :left(leave) => heading("{leave.date}  {leave.household} leaves")
     :replaced(replacement, payments) => heading(
       "{replacement.date}  {replacement.part} is replaced for {total(payments)}"
@@ -27,6 +26,12 @@ fn describe(entry: Entry) -> Text {
       "{install.date}  {install.part} is installed for {total(payments)}"
     ) + amounts("Paid by", payments)
   }
+}
+
+fn settled(event: Str, settlement: Settlement) -> Text {
+  heading("{event} for {yen(settlement.fee)}")
+    + charges(settlement)
+    + amounts("Refund to", settlement.refunds)
 }
 
 fn charges(settlement: Settlement) -> Text {

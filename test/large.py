@@ -29,7 +29,7 @@ founded = datetime.date(2000, 1, 1)
 founders = {f"founder-{floor}": f"switch-{floor}" for floor in range(FLOORS)}
 parts = [{"part": part, "upstream": above, **purchase()} for part, above in upstream.items()]
 
-events, connected, gone = [], [], []
+events, connected, gone, places = [], [], [], {}
 for number in range(event_count):
     date = str(founded + datetime.timedelta(days=number * 9000 // event_count))
     roll = rng.random()
@@ -38,9 +38,13 @@ for number in range(event_count):
     elif roll < 0.25 and connected:
         gone.append(connected.pop(rng.randrange(len(connected))))
         events.append({"date": date, "event": "leave", "household": gone[-1]})
+    elif roll > 0.85 and connected:
+        mover = rng.choice(connected)
+        places[mover] = rng.choice([part for part in upstream if part != places[mover]])
+        events.append({"date": date, "event": "move", "household": mover, "to": places[mover]})
     else:
         connected.append(gone.pop(rng.randrange(len(gone))) if roll < 0.3 and gone else f"h{number}")
-        at = f"switch-{rng.randrange(FLOORS)}"
+        at = places[connected[-1]] = f"switch-{rng.randrange(FLOORS)}"
         events.append({"date": date, "event": "join", "household": connected[-1], "at": at})
 
 with open("history.json", "w") as file:
@@ -84,13 +88,16 @@ for event, (heading, tables) in zip([{"event": "found"}] + events, sections):
         equipment[event["part"]] = (event["date"], event)
     if event["event"] == "leave":
         user_counts.subtract(path_from(plugs.pop(event["household"])))
-    if event["event"] != "join":
+    if event["event"] not in ("join", "move"):
         continue
-    fee, charges, refunds = yen(heading[-1]), tables["Part"], tables.get("Refund", [])
-    assert [row[0] for row in charges] == path_from(event["at"]), heading
+    at = event["at" if event["event"] == "join" else "to"]
+    old_path = path_from(plugs.get(event["household"]))
+    fee, charges, refunds = yen(heading[-1]), tables.get("Part", []), tables.get("Refund", [])
+    assert [row[0] for row in charges] == [part for part in path_from(at) if part not in old_path], heading
     assert all(yen(share) * int(users.replace(",", "")) <= yen(value) for _, value, users, share in charges), heading
-    plugs[event["household"]] = event["at"]
-    user_counts.update(path_from(event["at"]))
+    plugs[event["household"]] = at
+    user_counts.subtract(old_path)
+    user_counts.update(path_from(at))
     for part, value, users, share in charges:
         assert yen(value) == value_on(event["date"], *equipment[part]), heading
         assert int(users.replace(",", "")) == user_counts[part], heading
