@@ -88,8 +88,9 @@ fn main() {
 
 ## What's proved, and what isn't
 
-These are proved of the library, for every call that returns. A household's *stake* in a part is what
-it has paid toward the present equipment, less its refunds and its portion of the value that's lost.
+These are proved of the library, for every call that returns, given that normalizing a name does. A
+household's *stake* in a part is what it has paid toward the present equipment, less its refunds and
+its portion of the value that's lost.
 
 **Fees**
 - A joining fee is the sum of one charge for each part on the newcomer's path, and nothing else.
@@ -110,6 +111,16 @@ it has paid toward the present equipment, less its refunds and its portion of th
   whose stake is worth as much or more is refunded as much or more, to within two yen.
 - Nobody's account shows more refunded than paid.
 
+**Moves**
+- A mover's fee is the sum of one charge for each part that's on its new path and not on its old
+  one, and nothing else. All that's said above of a newcomer's charges and refunds holds for those,
+  so the fee equals the refunds it funds, in whole yen.
+- Nobody is charged or refunded for a part that the mover was already using, and nobody's stake in
+  it changes. A part that's on both paths, or on neither, doesn't change at all.
+- A move is refused exactly when it's out of date order, the household isn't connected, the part is
+  unknown or is the one that it's plugged into, or the new parts' value can't be counted. Then it
+  changes nothing.
+
 **The books**
 - They never have two households whose names look alike. A founder, a newcomer or anyone in a
   `paid_by` is entered under the name as it was typed, and no name is ever dropped. Which names look
@@ -121,11 +132,12 @@ it has paid toward the present equipment, less its refunds and its portion of th
   its one part. Nothing else changes the tree.
 - After the founding, a replacement or an installation, the part has the cost, date and life that
   were given. It's paid for as `paid_by` says, or else by its users, in shares within a yen of equal.
-- A join plugs in just that household, where it asked, and a departure unplugs just that one.
+- A join or a move plugs in just that household, where it asked, and a departure unplugs just that
+  one.
 - A join changes no part that's off its path, and a replacement or an installation no other part.
-- The accounts begin with what was paid at the founding. Each join, replacement and installation
-  changes them by just the amounts that it returns, and a departure moves no money and no stake.
-  They leave out nobody who has paid or is connected, and list nobody twice.
+- The accounts begin with what was paid at the founding. Each join, move, replacement and
+  installation changes them by just the amounts that it returns, and a departure moves no money and
+  no stake. They leave out nobody who has paid or is connected, and list nobody twice.
 - A join, departure, replacement or installation is refused exactly when it's out of date order, its
   household is already connected or isn't, its part is unknown or doesn't fit the tree, its cost
   isn't covered, its life or its money can't be counted, or it would put two names that look alike
@@ -134,8 +146,8 @@ it has paid toward the present equipment, less its refunds and its portion of th
 The rest is only tested:
 
 - A slow model, run on generated trees and histories, checks just how a refund is divided within
-  those limits, who gets each odd yen, and the order of the accounts. Examples check which problem a
-  refusal names.
+  those limits, who gets each odd yen, and the order of the accounts and of a move's charges.
+  Examples check which problem a refusal names.
 - Examples and generated histories check which names look alike, and which don't.
 - Generated histories check the limit in NOTES.md on how far the odd yen set two neighbors apart,
   and an example reaches it.

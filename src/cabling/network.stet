@@ -9,8 +9,8 @@ import ./money { Amounts, Name, Yen, amount_for }
 import ./part { Part }
 import ./parts {
   Parts, Settlement, all_have_accounts, are_valued_by, has_right_users, has_same_stakes,
-  has_stake_in, refunds_in, release, renew, settle, total_paid, total_refunded, users_follow_plug,
-  worth_of,
+  has_stake_in, refunds_in, release, renew, settle, total_paid, total_refunded, users_follow_move,
+  users_follow_plug, worth_of,
 }
 import ./problem { Problem }
 import ./purchase { Purchase }
@@ -134,48 +134,9 @@ pub fn Network.join(edit self, date: Date, household: Name, at: Name) -> Settlem
     not (old self).has_room_for(worth_of(old @parts, path, date))
   }
 
-  claim if succeeds {
-    (old self).has_room_for(worth_of(old @parts, result.charges.keys(), date))
-      and @turnover == old @turnover + result.fee
-  }
-
   claim if succeeds { @tree.is_path(at, result.charges.keys()) }
-  claim if succeeds {
-    result.fee == result.charges.values().sum(charge => charge.fee)
-  }
-
-  claim if succeeds { result.fee == result.refunds.values().sum() }
-  claim if succeeds { amount_for(result.refunds, household) == 0 }
-  claim if succeeds {
-    every name, charge in result.charges {
-      (old @parts).get(name) is some(part) and charge.is_fair(part, household, date)
-    }
-  }
-
-  claim if succeeds {
-    every name, charge in result.charges {
-      @parts[name].has_admitted((old @parts)[name], household, charge)
-        and @parts[name].has_put_users_first((old @parts)[name], charge)
-        and @parts[name].has_passed_nobody_over(household, charge)
-    }
-  }
-
-  claim if succeeds {
-    every name, charge in result.charges { charge.users == (old self).households_using(name) + 1 }
-  }
-
-  // A household's refund is the sum of its refunds for the parts on the path, and for each of those
-  // it gets no more than its stake.
-  claim if succeeds {
-    every name: Name {
-      amount_for(result.refunds, name) == refunds_in(result.charges, name)
-    }
-  }
-
-  claim if succeeds {
-    every name, _ in result.refunds { has_stake_in(old @parts, result.charges.keys(), name) }
-  }
-
+  claim if succeeds { @has_charged_fairly(old self, household, date, result) }
+  claim if succeeds { @has_recorded_settlement(old self, household, date, result) }
   claim identical(@tree, old @tree)
   claim if succeeds {
     @differs_only_in(old self, result.charges.keys()) and @today == date
@@ -183,19 +144,6 @@ pub fn Network.join(edit self, date: Date, household: Name, at: Name) -> Settlem
 
   claim if succeeds { @has_moved(old self, household, at) }
   claim if succeeds { @has_added_names(old self, [household]) }
-
-  // The books record just what the settlement says.
-  claim if succeeds {
-    every name: Name {
-      @paid_by(name) == (old self).paid_by(name) + if name == household { result.fee } else { 0 }
-    }
-  }
-
-  claim if succeeds {
-    every name: Name {
-      @refunded_to(name) == (old self).refunded_to(name) + amount_for(result.refunds, name)
-    }
-  }
 
   @check_date(date)
   if @plugged_into(household) is not none { fail Problem.already_connected(household) }
@@ -262,6 +210,45 @@ pub fn Network.leave(edit self, date: Date, household: Name) fails Problem {
 // Plugs a connected household into another part. It joins the parts that are new to it, and leaves
 // those that it no longer needs. The parts on both its paths are untouched.
 pub fn Network.move(edit self, date: Date, household: Name, to: Name) -> Settlement fails Problem {
+  claim if fails { identical(self, old self) }
+  claim fails
+    == (date < old @today
+      or (old self).plugged_into(household) is none
+      or (old self).plugged_into(household) == some(to)
+      or not (old @tree).upstream.has(to)
+      or fails :too_much_money)
+  claim if fails :too_much_money
+      and (old self).plugged_into(household) is some(from)
+      and (old @tree).branch(to, from) returns gained {
+    not (old self).has_room_for(worth_of(old @parts, gained, date))
+  }
+
+  claim if succeeds {
+    every name: Name {
+      result.charges.has(name)
+        == (@tree.leads_through(to, name) and not (old self).is_using(household, name))
+    }
+  }
+
+  claim if succeeds { @has_charged_fairly(old self, household, date, result) }
+  claim if succeeds { @has_recorded_settlement(old self, household, date, result) }
+
+  // Nobody pays, is refunded or loses a stake for a part that the mover was already using.
+  claim every name, part in old @parts {
+    if part.is_used_by(household) { @parts[name].has_same_money(part) }
+  }
+
+  // A part that's on both paths, or on neither, is untouched.
+  claim every name: Name {
+    if @is_using(household, name) == (old self).is_using(household, name) {
+      identical(@parts.get(name), (old @parts).get(name))
+    }
+  }
+
+  claim identical(@tree, old @tree)
+  claim if succeeds { @has_moved(old self, household, to) and @today == date }
+  claim @has_added_names(old self, [])
+
   @check_date(date)
   from = @plugged_into(household) else fail Problem.not_connected(household)
   if from == to { fail Problem.already_there(household, to) }
@@ -269,9 +256,40 @@ pub fn Network.move(edit self, date: Date, household: Name, to: Name) -> Settlem
   lost = @tree.branch(from, apart_from: to)
   @check_room_for_fee(gained, date)
 
+  prove every name in gained { @parts[name].user_count() == @households_using(name) } by {
+    users_are_counted(self, name)
+  }
+
+  prove every name: Name {
+    gained.has(name) == (@tree.leads_through(to, name) and not @is_using(household, name))
+      and lost.has(name) == (@is_using(household, name) and not @tree.leads_through(to, name))
+  }
+
   release(edit @parts, lost, household)
+  spec released = @parts
+  prove every name in gained { identical(released.get(name), (old @parts).get(name)) }
   settlement = settle(edit @parts, gained, household, date)
+  prove every name: Name { settlement.charges.has(name) == gained.has(name) }
+  prove every name: Name {
+    if not gained.has(name) { identical(@parts.get(name), released.get(name)) }
+  }
+
+  prove every name, _ in settlement.refunds { has_stake_in(old @parts, gained, name) }
   @households[household] = to
+  prove every name: Name { @is_using(household, name) == @tree.leads_through(to, name) }
+  prove @spellings.are_those_of(@households)
+  prove not has_look_alikes(@households)
+  proof users_follow_move(
+    @parts,
+    released,
+    old @parts,
+    @households,
+    old @households,
+    @tree,
+    household,
+    gained,
+    lost,
+  )
   @turnover += settlement.fee
   @today = date
   settlement
@@ -409,6 +427,10 @@ pub spec fn Network.paid_by(self, household: Name) -> Int { total_paid(@parts, h
 
 pub spec fn Network.refunded_to(self, household: Name) -> Int { total_refunded(@parts, household) }
 
+pub spec fn Network.is_using(self, household: Name, part: Name) -> Bool {
+  relies_on(@households, @tree, household, part)
+}
+
 // How many connected households have a path that runs through the part.
 pub spec fn Network.households_using(self, part: Name) -> Int {
   @households.keys().count(household => relies_on(@households, @tree, household, part))
@@ -424,6 +446,49 @@ pub proof fn users_are_counted(network: Network, name: Name) {
     household => network.parts[name].is_used_by(household),
     household => relies_on(network.households, network.tree, household, name),
   )
+}
+
+// The rules on fees and refunds, for each part that a newcomer or a mover is charged for.
+pub spec fn Network.has_charged_fairly(
+  self,
+  earlier: Network,
+  household: Name,
+  date: Date,
+  settlement: Settlement,
+) -> Bool {
+  (every name, charge in settlement.charges {
+    earlier.parts.get(name) is some(part)
+      and @parts.has(name)
+      and charge.is_fair(part, household, date)
+      and charge.users == earlier.households_using(name) + 1
+      and @parts[name].has_admitted(part, household, charge)
+      and @parts[name].has_put_users_first(part, charge)
+      and @parts[name].has_passed_nobody_over(household, charge)
+  })
+    and every name, _ in settlement.refunds {
+      has_stake_in(earlier.parts, settlement.charges.keys(), name)
+    }
+}
+
+// The fee is the sum of the charges and equals the refunds, and the books record just those.
+pub spec fn Network.has_recorded_settlement(
+  self,
+  earlier: Network,
+  household: Name,
+  date: Date,
+  settlement: Settlement,
+) -> Bool {
+  Settlement { fee, refunds, charges } = settlement
+  fee == charges.values().sum(charge => charge.fee)
+    and fee == refunds.values().sum()
+    and amount_for(refunds, household) == 0
+    and earlier.has_room_for(worth_of(earlier.parts, charges.keys(), date))
+    and @turnover == earlier.turnover + fee
+    and every name: Name {
+      amount_for(refunds, name) == refunds_in(charges, name)
+        and @refunded_to(name) == earlier.refunded_to(name) + amount_for(refunds, name)
+        and @paid_by(name) == earlier.paid_by(name) + if name == household { fee } else { 0 }
+    }
 }
 
 // The accounts differ from the earlier ones by just these payments.
@@ -494,6 +559,8 @@ fn Network.check_date(self, date: Date) {
 
 // A fee can't be more than its parts are worth, and no later total can overflow if that fits.
 fn Network.check_room_for_fee(self, path: [Name], date: Date) {
+  claim if @has_room_for(worth_of(@parts, path, date)) { succeeds } else { fails :too_much_money }
+
   var worth = 0
   for done, name in path {
     invariant worth == worth_of(@parts, path[..done], date)

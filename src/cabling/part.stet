@@ -238,6 +238,13 @@ pub spec fn Part.has_same_stakes(self, earlier: Part) -> Bool {
     and every name: Name { @stake_of(name) == earlier.stake_of(name) }
 }
 
+// Only the users can differ.
+pub spec fn Part.has_same_money(self, earlier: Part) -> Bool {
+  @has_same_stakes(earlier) and every name: Name {
+    @paid_by(name) == earlier.paid_by(name) and @refunded_to(name) == earlier.refunded_to(name)
+  }
+}
+
 // Nobody has paid anything but their stake, or been refunded.
 pub spec fn Part.has_no_past(self) -> Bool {
   opaque

@@ -123,6 +123,11 @@ fn admit(edit parts: Parts, name: Name, newcomer: Name, date: Date) -> Charge {
 pub fn release(edit parts: Parts, path: [Name], user: Name) {
   claim has_switched(parts, old parts, path, user, false)
   claim has_same_stakes(parts, old parts)
+  claim every name, part in old parts { parts[name].has_same_money(part) }
+  claim every name: Name {
+    path.has(name) or identical(parts.get(name), (old parts).get(name))
+  }
+
   claim every name: Name { total_paid(parts, name) == total_paid(old parts, name) }
   claim every name: Name {
     total_refunded(parts, name) == total_refunded(old parts, name)
@@ -136,6 +141,10 @@ pub fn release(edit parts: Parts, path: [Name], user: Name) {
 
     invariant has_switched(parts, old parts, path[..done], user, false)
     invariant has_same_stakes(parts, old parts)
+    invariant every other, part in old parts { parts[other].has_same_money(part) }
+    invariant every other: Name {
+      path[..done].has(other) or identical(parts.get(other), (old parts).get(other))
+    }
 
     parts[name].release(user)
   }
@@ -273,5 +282,32 @@ pub proof fn users_follow_plug(
 
   require plug_of(if is_joining { plugs } else { earlier_plugs }, household) == some(at)
   require plug_of(if is_joining { earlier_plugs } else { plugs }, household) is none
+  claim has_right_users(parts, plugs, tree)
+}
+
+pub proof fn users_follow_move(
+  parts: Parts,
+  released: Parts,
+  earlier_parts: Parts,
+  plugs: Households,
+  earlier_plugs: Households,
+  tree: Tree,
+  household: Name,
+  gained: [Name],
+  lost: [Name],
+) {
+  require has_right_users(earlier_parts, earlier_plugs, tree)
+  require has_switched(released, earlier_parts, lost, household, false)
+  require has_switched(parts, released, gained, household, true)
+  require every name: Name {
+    relies_on(plugs, tree, household, name)
+      == (gained.has(name)
+        or (relies_on(earlier_plugs, tree, household, name) and not lost.has(name)))
+  }
+
+  require every other: Name {
+    other == household or plug_of(plugs, other) == plug_of(earlier_plugs, other)
+  }
+
   claim has_right_users(parts, plugs, tree)
 }

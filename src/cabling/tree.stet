@@ -60,7 +60,7 @@ pub spec fn Tree.leads_through(self, start: Name, part: Name) -> Bool {
 }
 
 pub fn Tree.path_from(self, start: Name) -> List<Name> {
-  claim succeeds == @upstream.has(start)
+  claim if @upstream.has(start) { succeeds } else { fails :unknown_part(_) }
   claim if succeeds { @is_path(start, result) }
   claim if succeeds {
     every part: Name { result.has(part) == @leads_through(start, part) }
@@ -90,6 +90,19 @@ pub fn Tree.path_from(self, start: Name) -> List<Name> {
 
 // The path from `start`, as far as it runs apart from the other one.
 pub fn Tree.branch(self, start: Name, apart_from: Name) -> List<Name> {
+  claim if @upstream.has(start) and @upstream.has(apart_from) {
+    succeeds
+  } else {
+    fails :unknown_part(_)
+  }
+
+  claim if succeeds { result.all_distinct(part => part) }
+  claim if succeeds {
+    every part: Name {
+      result.has(part) == (@leads_through(start, part) and not @leads_through(apart_from, part))
+    }
+  }
+
   other_path = Set.of(@path_from(apart_from))
   @path_from(start).filter(part => not other_path.has(part))
 }
