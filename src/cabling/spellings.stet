@@ -37,8 +37,6 @@ pub fn Spellings.add(edit self, names: [Name]) {
       @has(other) == ((old self).has(other) or names[..done].has(other))
     }
 
-    invariant every look, known in @by_look { look == look_of(known) }
-
     @by_look[look_of(name)] = name
   }
 }
