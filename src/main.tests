@@ -74,14 +74,20 @@ test "a move is printed with the parts that are new to the mover" with scenarios
 
 test "a move's table is left out if it has no rows" with scenarios {
   with_tool(() => {
-    events = [move_303("router"), move_303("riser-2")]
-    expect run_command("-", input: example_with(events)).stdout.contains("""
-      2022-06-01  303 moves to router for ¥0
+    history = `{"founded": "2021-04-01", "parts": [`
+      + `{"part": "router", "cost": 36000, "life_years": 5}, `
+      + `{"part": "east", "upstream": "router", "cost": 9000, "life_years": 10}, `
+      + `{"part": "west", "upstream": "router", "cost": 9000, "life_years": 10}], `
+      + `"founders": {"a": "east", "b": "east", "c": "west"}, "events": [`
+      + `{"date": "2021-04-01", "event": "move", "household": "a", "to": "router"}, `
+      + `{"date": "2021-04-01", "event": "move", "household": "a", "to": "east"}]}`
+    expect run_command("-", input: history).stdout.contains("""
+      2021-04-01  a moves to router for ¥0
 
-      2022-06-01  303 moves to riser-2 for ¥0
+      2021-04-01  a moves to east for ¥0
 
-        Part       Value  Users  Fee
-        riser-2  ¥59,852      8   ¥0
+        Part   Value  Users  Fee
+        east  ¥9,000      2   ¥0
 
       Accounts
       """)
