@@ -13,8 +13,9 @@ household that leaves.
     stet build
     tmp/main examples/sakura-heights.json
 
-That file is the history of a building with twelve founders, and shows every event but a move. The command
-prints who pays what at each event, and then everyone's account (examples/sakura-heights.txt):
+That file is the history of a building with twelve founders, and shows every event but a move. The
+command prints who pays what at each event, and then everyone's account
+(examples/sakura-heights.txt):
 
     2024-04-10  205 joins at switch-2 for ¥13,014
 
