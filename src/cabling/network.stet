@@ -9,8 +9,8 @@ import ./money { Amounts, Name, Yen, amount_for }
 import ./part { Part }
 import ./parts {
   Parts, Settlement, all_have_accounts, are_valued_by, has_right_users, has_same_stakes,
-  has_stake_in, refunds_in, release, renew, settle, total_paid, total_refunded, users_follow_move,
-  users_follow_plug, worth_of,
+  has_stake_in, refunds_in, release, renew, settle, total_paid, total_refunded, totals_of,
+  users_follow_move, users_follow_plug, worth_of,
 }
 import ./problem { Problem }
 import ./purchase { Purchase }
@@ -408,12 +408,7 @@ pub fn Network.account(self, household: Name) -> Account {
   claim result.household == household and @is_account(result)
   claim result.refunded <= result.paid
 
-  var paid = 0, refunded = 0
-  for _, part in @parts {
-    paid += part.paid_by(household)
-    refunded += part.refunded_to(household)
-  }
-
+  (paid, refunded) = totals_of(@parts, household)
   Account { household, is_connected: @plugged_into(household) is not none, paid, refunded }
 }
 

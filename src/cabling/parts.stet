@@ -164,6 +164,20 @@ pub fn renew(edit parts: Parts, name: Name, equipment: Equipment, payments: Amou
   parts[name].replace(equipment, payments)
 }
 
+// What the household has paid and been refunded, over all the parts.
+pub fn totals_of(parts: Parts, household: Name) -> (Yen, Yen) {
+  claim result.0 == total_paid(parts, household) and result.1 == total_refunded(parts, household)
+  claim result.1 <= result.0
+
+  var paid = 0, refunded = 0
+  for _, part in parts {
+    paid += part.paid_by(household)
+    refunded += part.refunded_to(household)
+  }
+
+  (paid, refunded)
+}
+
 pub spec fn are_valued_by(parts: Parts, date: Date) -> Bool {
   every _, part in parts { part.valued_on <= date }
 }
