@@ -9,10 +9,13 @@ None.
 3. Each joining fee equals the refunds it funds, in whole yen.
 4. Nobody gets back more than they put in.
 5. Fully depreciated equipment costs nothing.
-6. An entry that's refused changes nobody's account.
+6. An entry that's refused changes nobody's account or balance, nor the cash.
 7. A refund goes only to someone who holds a stake in a part on the newcomer's path.
 8. The books never have two households whose names look alike, as README.md defines that.
 9. A move never charges or refunds anyone for a part that the mover was already using. For the parts that are new to it, a mover is a newcomer in all these rules, so its fee too equals the refunds it funds, in whole yen.
+10. Cash in hand is never negative. With what households owe, it always equals what households and suppliers are owed.
+11. Nobody is ever paid out more than they really put in: the money received from them, plus what they paid directly.
+12. Money that's received, paid out or paid to suppliers changes no stake, fee, refund or account, and a history without such entries prints a statement that says nothing of cash.
 
 ## Other rules
 - A household that leaves gets nothing that day, so those who stay are never billed for it. It keeps its stake in the parts that it paid for, and later newcomers buy that out.
@@ -37,5 +40,15 @@ None.
 - Names can't be blank. A new family in an old flat needs a new name, or it inherits the old one's stakes.
 - `account` gives an empty account for a name that the books have never seen.
 - The tree only grows, at its ends. A part can't be moved or removed.
-- An entry is refused if all the money ever paid might then pass 2^63 − 1 yen. For a join, that counts the whole value of its path, and for a move, that of the new parts alone.
+- An entry is refused if all the money ever paid might then pass 2^63 − 1 yen. For a join, that counts the whole value of its path, and for a move, that of the new parts alone. Money received counts too, on top of the fee or bill that it pays. Money paid out or paid to suppliers doesn't.
 - The command refuses a field that it doesn't know, and prints no statement unless it accepts the whole history.
+- A household's balance rises with its refunds and with money received from it, and falls with its fees, its bills and money paid out to it. Only a replacement without `paid_by` bills anyone, or is owed to suppliers.
+- A debt stops nobody from joining, moving or leaving. It stays in the balance after a departure, and later refunds are netted against it.
+- A receipt, a payout or a payment to suppliers is refused if it's out of date order, has an empty list or an amount below ¥1, or names someone who isn't in the books. If several households are at fault, the refusal names one of them.
+- A payout is refused if anyone would get more than their balance, or the total is more than the cash in hand. It may use cash that suppliers are owed, since only the proposal sets that aside.
+- A payment to suppliers is refused if it's more than they're owed, or than the cash in hand. All suppliers share one total.
+- The proposal pays those who are owed in full or not at all, largest balance first, with a tie to the earlier account. A minimum applies only to households that are connected on the report's date.
+- A notice leaves out an entry that changed the balance by ¥0, such as a free join.
+- `--on` may be later than the last entry, and the report then bears that date.
+- A mistake in the history gives exit code 1 even if the report's date or name is wrong too.
+- `balance_of` gives ¥0 for a name that the books have never seen.
