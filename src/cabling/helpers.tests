@@ -32,3 +32,10 @@ pub fn small_building() -> Network {
     ],
   )
 }
+
+// d has joined at east for ¥12,000, which refunds ¥4,500 to a, ¥4,500 to b and ¥3,000 to c.
+pub fn after_d_joins() -> Network {
+  var network = small_building()
+  _ = network.join(opening_day, "d", "east")
+  network
+}

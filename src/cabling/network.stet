@@ -1,6 +1,7 @@
 // The books of a resident-funded network. Make one with `Network.found`, and then enter what
 // happens to it in date order. An entry that's refused fails with a Problem, and changes nothing.
 import time { Date }
+import ./cash_book { CashBook }
 import ./households {
   Connection, Households, are_on_tree, are_plugged_in, can_plug_in, has_same_plugs, open_accounts,
   plug_in, plug_of, relies_on,
@@ -22,6 +23,7 @@ pub type Network {
   parts: Parts,
   households: Households,
   spellings: Spellings,
+  cash_book: CashBook,
   // The date of the latest entry.
   pub readonly today: Date,
   // All that has ever been paid in. No other total is larger, so while this fits, they all do.
@@ -118,7 +120,7 @@ pub fn Network.found(date: Date, new_parts: [NewPart], founders: [Connection]) -
   var spellings = Spellings.new()
   spellings.check(households.keys())
   spellings.add(households.keys())
-  Network { tree, parts, households, spellings, today: date, turnover }
+  Network { tree, parts, households, spellings, cash_book: CashBook.new(), today: date, turnover }
 }
 
 // Connects a household. To quote a fee without entering it, call this on a copy of the network.
@@ -171,6 +173,7 @@ pub fn Network.join(edit self, date: Date, household: Name, at: Name) -> Settlem
     path,
     true,
   )
+  @cash_book.charge(household, settlement.fee, settlement.refunds)
   @turnover += settlement.fee
   @today = date
   settlement
@@ -290,12 +293,14 @@ pub fn Network.move(edit self, date: Date, household: Name, to: Name) -> Settlem
     gained,
     lost,
   )
+  @cash_book.charge(household, settlement.fee, settlement.refunds)
   @turnover += settlement.fee
   @today = date
   settlement
 }
 
 // Replaces a part's equipment, and returns who pays what. The old equipment is written off.
+// Without `paid_by`, the users are billed their shares, and the treasurer owes suppliers the cost.
 pub fn Network.replace(edit self, date: Date, name: Name, purchase: Purchase) -> Amounts
     fails Problem {
   claim if fails { identical(self, old self) }
@@ -331,6 +336,7 @@ pub fn Network.replace(edit self, date: Date, name: Name, purchase: Purchase) ->
 
   open_accounts(edit @households, payments)
   @spellings.add(purchase.listed_payers())
+  if purchase.paid_by is none { @cash_book.bill(payments, equipment.cost) }
   @turnover += equipment.cost
   @today = date
   payments
@@ -411,6 +417,11 @@ pub fn Network.account(self, household: Name) -> Account {
   (paid, refunded) = totals_of(@parts, household)
   Account { household, is_connected: @plugged_into(household) is not none, paid, refunded }
 }
+
+// What the treasurer owes the household. Below zero, the household owes.
+pub fn Network.balance_of(self, household: Name) -> Int { @cash_book.tab(household).balance() }
+
+pub fn Network.owed_to_suppliers(self) -> Yen { @cash_book.owed_to_suppliers }
 
 pub spec fn Network.is_account(self, account: Account) -> Bool {
   account.paid == @paid_by(account.household)
