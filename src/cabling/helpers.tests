@@ -39,3 +39,11 @@ pub fn after_d_joins() -> Network {
   _ = network.join(opening_day, "d", "east")
   network
 }
+
+// Then ¥10,000 is received from d, and ¥3,000 is paid out to c.
+pub fn after_first_payments() -> Network {
+  var network = after_d_joins()
+  network.receive(opening_day, amounts([("d", 10_000)]))
+  network.pay_out(opening_day, amounts([("c", 3000)]))
+  network
+}

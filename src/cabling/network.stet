@@ -394,6 +394,32 @@ pub fn Network.install(edit self, date: Date, new_part: NewPart) -> Amounts fail
   payments
 }
 
+// Records money from households. What's too little or too much stays in their balances.
+pub fn Network.receive(edit self, date: Date, from: Amounts) fails Problem {
+  @check_date(date)
+  @check_listed(from)
+  turnover = turnover_after(@turnover, from)
+  @cash_book.receive(from)
+  @turnover = turnover
+  @today = date
+}
+
+// Records money to households, each of which has to be owed at least that much.
+pub fn Network.pay_out(edit self, date: Date, to: Amounts) fails Problem {
+  @check_date(date)
+  @check_listed(to)
+  @cash_book.pay_out(to)
+  @today = date
+}
+
+// Records money to suppliers, for the replacements that were billed.
+pub fn Network.pay_supplier(edit self, date: Date, amount: Yen) fails Problem {
+  @check_date(date)
+  if amount < 1 { fail Problem.below_one_yen(none) }
+  @cash_book.pay_supplier(amount)
+  @today = date
+}
+
 // The accounts of everyone who has joined or paid, in the order that they first did.
 pub fn Network.accounts(self) -> List<Account> {
   claim every account in result { account.refunded <= account.paid }
@@ -420,6 +446,8 @@ pub fn Network.account(self, household: Name) -> Account {
 
 // What the treasurer owes the household. Below zero, the household owes.
 pub fn Network.balance_of(self, household: Name) -> Int { @cash_book.tab(household).balance() }
+
+pub fn Network.cash_in_hand(self) -> Yen { @cash_book.cash }
 
 pub fn Network.owed_to_suppliers(self) -> Yen { @cash_book.owed_to_suppliers }
 
@@ -558,9 +586,20 @@ pub spec fn Network.has_moved(self, earlier: Network, household: Name, at: Name?
 // Returns none for a household that isn't connected.
 pub fn Network.plugged_into(self, household: Name) -> Name? { try @households.get(household) }
 
+// Leavers and payers who never connected are in the books too.
+pub fn Network.has_account(self, household: Name) -> Bool { @households.has(household) }
+
 // An entry in the past would change fees that have already been settled.
 fn Network.check_date(self, date: Date) {
   if date < @today { fail Problem.out_of_order(@today) }
+}
+
+fn Network.check_listed(self, amounts: Amounts) {
+  if amounts.is_empty() { fail Problem.nobody_listed }
+  for household, amount in amounts {
+    if not @has_account(household) { fail Problem.unknown_household(household) }
+    if amount < 1 { fail Problem.below_one_yen(household) }
+  }
 }
 
 // A fee can't be more than its parts are worth, and no later total can overflow if that fits.
@@ -581,6 +620,16 @@ fn Network.check_room_for_fee(self, path: [Name], date: Date) {
 
 fn check_room(turnover: Yen, amount: Yen) {
   if amount > Int.max_value() - turnover { fail Problem.too_much_money }
+}
+
+fn turnover_after(turnover: Yen, receipts: Amounts) -> Yen {
+  var total = turnover
+  for amount in receipts.values() {
+    check_room(total, amount)
+    total += amount
+  }
+
+  total
 }
 
 fn wire(new_parts: [NewPart]) -> Tree {

@@ -1,6 +1,6 @@
 // Why the library refuses an entry.
 import time { Date }
-import ./money { Name }
+import ./money { Name, Yen }
 
 pub type Problem =
   | unknown_part(Name)
@@ -15,6 +15,12 @@ pub type Problem =
   | payments_dont_add_up(Name)
   | out_of_order(latest: Date)
   | too_much_money
+  | nobody_listed
+  | unknown_household(Name)
+  | below_one_yen(household: Name?)
+  | more_than_balance(household: Name)
+  | more_than_suppliers_are_owed(owed: Yen)
+  | not_enough_cash(in_hand: Yen)
 
 Problem is Shown {
   fn text(self) -> Text {
@@ -33,6 +39,13 @@ Problem is Shown {
       :payments_dont_add_up(part) => "the payments for {part} don't add up to its cost"
       :out_of_order(latest) => "it's dated before an earlier entry, of {latest}"
       :too_much_money => "the amounts add up to more yen than can be counted"
+      :nobody_listed => "it lists no household"
+      :unknown_household(household) => "no household named {household} is in the books"
+      :below_one_yen(some(household)) => "the amount for {household} has to be at least ¥1"
+      :below_one_yen(none) => "the amount has to be at least ¥1"
+      :more_than_balance(household) => "{household} would get more than it's owed"
+      :more_than_suppliers_are_owed(owed) => "suppliers are owed only ¥{owed.with_commas()}"
+      :not_enough_cash(in_hand) => "the cash in hand is only ¥{in_hand.with_commas()}"
     }
   }
 }
