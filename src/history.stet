@@ -15,7 +15,15 @@ pub data History is Json {
 
 pub data FirstPart { part: Name, upstream: Name?, cost: Yen, life_years: Years, paid_by: Amounts? }
 
-pub type Event = join(Join) | move(Move) | leave(Leave) | replace(Replace) | install(Install)
+pub type Event =
+  | join(Join)
+  | move(Move)
+  | leave(Leave)
+  | replace(Replace)
+  | install(Install)
+  | receive(Receive)
+  | pay_out(PayOut)
+  | pay_supplier(PaySupplier)
 
 pub Event is Json { tag = :member("event") }
 
@@ -33,6 +41,12 @@ pub data Install {
   paid_by: Amounts?,
 }
 
+// These amounts are read as Ints, so that the refusal of a negative one can name its household.
+pub data Receive { date: Date, from: Map<Name, Int> }
+pub data PayOut { date: Date, to: Map<Name, Int> }
+
+pub data PaySupplier { date: Date, amount: Yen }
+
 // Something that happened, with the money that it moved.
 pub type Entry =
   | founded(Date, Amounts)
@@ -41,6 +55,9 @@ pub type Entry =
   | left(Leave)
   | replaced(Replace, Amounts)
   | installed(Install, Amounts)
+  | received(Date, Amounts)
+  | paid_out(Date, Amounts)
+  | paid_supplier(PaySupplier)
 
 pub type Refusal = founding(Problem) | event(index: Int, Problem)
 
@@ -98,5 +115,28 @@ fn enter(edit network: Network, event: Event) -> Entry {
       purchase = Purchase { cost, life_years, paid_by }
       :installed(install, network.install(date, NewPart { name: part, upstream, purchase }))
     }
+    :receive(receipt) => {
+      from = in_yen(receipt.from)
+      network.receive(receipt.date, from)
+      :received(receipt.date, from)
+    }
+    :pay_out(payout) => {
+      to = in_yen(payout.to)
+      network.pay_out(payout.date, to)
+      :paid_out(payout.date, to)
+    }
+    :pay_supplier(payment) => {
+      network.pay_supplier(payment.date, payment.amount)
+      :paid_supplier(payment)
+    }
   }
+}
+
+fn in_yen(listed: Map<Name, Int>) -> Amounts {
+  var amounts = Amounts()
+  for household, amount in listed {
+    amounts[household] = Yen.of(amount) else fail Problem.below_one_yen(household)
+  }
+
+  amounts
 }

@@ -116,3 +116,103 @@ test "Japanese names line up, and a name can't forge a line" with scenarios {
     expect output.contains("forged joins") and not output.contains("\nforged")
   })
 }
+
+// The small building of helpers.tests, which d joins at east before these events.
+fn after_d_joins(events: [Text]) -> Text {
+  `{"founded": "2021-04-01", "parts": [`
+    + `{"part": "router", "cost": 36000, "life_years": 5}, `
+    + `{"part": "east", "upstream": "router", "cost": 9000, "life_years": 10}, `
+    + `{"part": "west", "upstream": "router", "cost": 9000, "life_years": 10}], `
+    + `"founders": {"a": "east", "b": "east", "c": "west"}, "events": [`
+    + event("join", `"household": "d", "at": "east"`)
+    + events.map(later => ", {later}").join("")
+    + "]}"
+}
+
+fn event(kind: Str, fields: Str, date: Str = "2021-04-01") -> Text {
+  "\{\"date\": \"{date}\", \"event\": \"{kind}\", {fields}}"
+}
+
+fn after_first_payments(events: [Text]) -> Text {
+  var all: List<Text> = [
+    event("receive", `"from": {"d": 10000}`),
+    event("pay_out", `"to": {"c": 3000}`),
+  ]
+  all.extend(events)
+  after_d_joins(all)
+}
+
+fn new_router(fields: Str) -> Text {
+  event("replace", `"part": "router", "life_years": 5, ` + fields, "2021-05-01")
+}
+
+test "a receipt and a payout are printed, and leave the rest of the statement alone"
+    with scenarios {
+  with_tool(() => {
+    payments = """
+      2021-04-01  ¥10,000 is received
+
+        Received from   Amount
+        d              ¥10,000
+
+      2021-04-01  ¥3,000 is paid out
+
+        Paid to  Amount
+        c        ¥3,000
+
+      Accounts
+      """
+    without = run_command("-", input: after_d_joins([])).stdout
+    expect without.contains("Accounts")
+    expect run_command("-", input: after_first_payments([]))
+      == CommandResult { stdout: without.replace("Accounts", payments) }
+  })
+}
+
+test "a payment's rows are in the order given" with scenarios {
+  with_tool(() => {
+    history = after_first_payments([event("pay_out", `"to": {"b": 2500, "a": 4500}`)])
+    expect run_command("-", input: history).stdout.contains("""
+      2021-04-01  ¥7,000 is paid out
+
+        Paid to  Amount
+        b        ¥2,500
+        a        ¥4,500
+      """)
+  })
+}
+
+test "a payment to suppliers is printed with no table" with scenarios {
+  with_tool(() => {
+    payment = event("pay_supplier", `"amount": 7000`, "2021-05-01")
+    history = after_first_payments([new_router(`"cost": 20000`), payment])
+    expect run_command("-", input: history).stdout
+      .contains("\n\n2021-05-01  ¥7,000 is paid to suppliers\n\nAccounts\n")
+    expect run_command("-", input: history.replace("7000", "7001"))
+      == refusal("events[4]: the cash in hand is only ¥7,000")
+  })
+}
+
+test "a payment that's refused names the household at fault, if there is one" with scenarios {
+  with_tool(() => {
+    (payment, message) = each(
+      (event("pay_out", `"to": {"a": 4501}`), "a would get more than it's owed"),
+      (event("pay_out", `"to": {"a": 4500, "b": 4500}`), "the cash in hand is only ¥7,000"),
+      (event("pay_out", `"to": {"d": 1}`), "d would get more than it's owed"),
+      (event("receive", `"from": {"a": 100, "z": 100}`), "no household named z is in the books"),
+      (event("receive", `"from": {"D": 100}`), "no household named D is in the books"),
+      (event("receive", `"from": {"d": 0}`), "the amount for d has to be at least ¥1"),
+      (event("receive", `"from": {"a": 9, "d": -5}`), "the amount for d has to be at least ¥1"),
+      (event("pay_out", `"to": {"a": -5}`), "the amount for a has to be at least ¥1"),
+      (event("receive", `"from": {}`), "it lists no household"),
+      (event("pay_supplier", `"amount": 1`), "suppliers are owed only ¥0"),
+      (event("pay_supplier", `"amount": 0`), "the amount has to be at least ¥1"),
+      (
+        event("receive", `"from": {"d": 1}`, "2021-03-31"),
+        "it's dated before an earlier entry, of 2021-04-01",
+      ),
+    )
+    expect run_command("-", input: after_first_payments([payment]))
+      == refusal("events[3]: {message}")
+  })
+}

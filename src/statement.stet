@@ -25,6 +25,10 @@ fn describe(entry: Entry) -> Text {
     :installed(install, payments) => heading(
       "{install.date}  {install.part} is installed for {total(payments)}"
     ) + amounts("Paid by", payments)
+    :received(date, from) =>
+      heading("{date}  {total(from)} is received") + amounts("Received from", from)
+    :paid_out(date, to) => heading("{date}  {total(to)} is paid out") + amounts("Paid to", to)
+    :paid_supplier(payment) => heading("{payment.date}  {yen(payment.amount)} is paid to suppliers")
   }
 }
 
