@@ -23,6 +23,7 @@ pub type Connection = households.Connection
 pub type Settlement = parts.Settlement
 pub type Charge = part.Charge
 pub type Account = network.Account
+pub type Balances = network.Balances
 pub type Problem = problem.Problem
 
 pub type Name = money.Name

@@ -16,6 +16,12 @@ pub fn CashBook.new() -> CashBook { CashBook { tabs: Tabs(), cash: 0, owed_to_su
 
 pub fn CashBook.tab(self, household: Name) -> Tab { @tabs.get(household) else Tab {} }
 
+pub fn CashBook.owed_by_households(self) -> Yen {
+  @tabs.values().sum(tab => max(-tab.balance(), 0))
+}
+
+pub fn CashBook.owed_to_households(self) -> Yen { @tabs.values().sum(tab => max(tab.balance(), 0)) }
+
 // Enters a newcomer's or a mover's fee, and the refunds that it funds.
 pub fn CashBook.charge(edit self, payer: Name, fee: Yen, refunds: Amounts) {
   @tabs.get_or_insert(payer, Tab {}).charged += fee

@@ -129,3 +129,10 @@ test "money received counts toward the limit, and the cash stays exact up to the
   network.pay_out(opening_day, amounts([("a", room)]))
   expect network.receive(opening_day, amounts([("d", 1)])) fails :too_much_money
 }
+
+test "the balances leave out ¥0, and are in the accounts' order" {
+  balances = after_first_payments().balances()
+  expect balances.by_household.into_list() == [("a", 4500), ("b", 4500), ("d", -2000)]
+  expect balances.cash_in_hand == 7000 and balances.owed_to_suppliers == 0
+  expect balances.owed_by_households == 2000 and balances.owed_to_households == 9000
+}

@@ -13,6 +13,7 @@ import ./parts {
   has_stake_in, refunds_in, release, renew, settle, total_paid, total_refunded, totals_of,
   users_follow_move, users_follow_plug, worth_of,
 }
+import ./payout { Creditor, propose }
 import ./problem { Problem }
 import ./purchase { Purchase }
 import ./spellings { Spellings, has_look_alikes, look_alike }
@@ -43,6 +44,15 @@ pub type Network {
 pub data NewPart { name: Name, upstream: Name? = none, purchase: Purchase }
 
 pub data Account { household: Name, is_connected: Bool, paid: Yen, refunded: Yen }
+
+// `by_household` has each balance that isn't ¥0, in the accounts' order.
+pub data Balances {
+  by_household: Map<Name, Int>,
+  cash_in_hand: Yen,
+  owed_by_households: Yen,
+  owed_to_households: Yen,
+  owed_to_suppliers: Yen,
+}
 
 // Starts the books on the day that the founders' equipment is installed. Each part has to be listed
 // after the one that's upstream of it.
@@ -450,6 +460,36 @@ pub fn Network.balance_of(self, household: Name) -> Int { @cash_book.tab(househo
 pub fn Network.cash_in_hand(self) -> Yen { @cash_book.cash }
 
 pub fn Network.owed_to_suppliers(self) -> Yen { @cash_book.owed_to_suppliers }
+
+pub fn Network.balances(self) -> Balances {
+  var by_household = Map<Name, Int>()
+  for household in @households.keys() {
+    balance = @balance_of(household)
+    if balance != 0 { by_household[household] = balance }
+  }
+
+  Balances {
+    by_household,
+    cash_in_hand: @cash_in_hand(),
+    owed_by_households: @cash_book.owed_by_households(),
+    owed_to_households: @cash_book.owed_to_households(),
+    owed_to_suppliers: @owed_to_suppliers(),
+  }
+}
+
+// Proposes what to pass to `pay_out`, unless it's empty. The cash that suppliers are owed is set
+// aside, and a connected household that's owed less than the minimum has to wait.
+pub fn Network.proposed_payout(self, minimum: Yen = 0) -> Amounts {
+  creditors = @households.keys()
+    .filter(household => @balance_of(household) > 0)
+    .map(household => Creditor {
+      household,
+      is_connected: @plugged_into(household) is not none,
+      owed: @balance_of(household),
+    })
+
+  propose(creditors, @cash_in_hand() - @owed_to_suppliers(), minimum)
+}
 
 pub spec fn Network.is_account(self, account: Account) -> Bool {
   account.paid == @paid_by(account.household)
