@@ -1,8 +1,7 @@
-// Lays out the books for people to read.
-import cabling { Account, Amounts, Settlement, Yen }
-import printf
-import unicode { Align }
+// The statement: who pays what at each entry, and then everyone's account.
+import cabling { Account, Amounts, Settlement }
 import ./history { Entry, History }
+import ./layout { cells, columns, heading, total, yen }
 
 pub fn statement(history: History) -> Text {
   var text = ""
@@ -67,23 +66,3 @@ fn accounts(all: [Account]) -> Text {
 
   columns(["Household", "Paid", "Refunded", "Net cost", "Connected"], rows)
 }
-
-// A name from the file mustn't be able to forge a line or drive the terminal. Tables see to that
-// too.
-fn heading(text: Str) -> Text { printf.replace_control_chars(text) + "\n" }
-
-// An indented table after a blank line, whose first column is names. It's left out if it has no
-// rows.
-fn columns(titles: [Str], rows: [List<Text>]) -> Text {
-  if rows.is_empty() { return "" }
-  var lines: List<List<Text>> = [cells(titles)]
-  lines.extend(rows)
-  alignments = List.filled_by(titles.size, at => if at == 0 { Align.left } else { Align.right })
-  "\n" + unicode.format_table(lines, alignments).lines().map(line => "  {line}\n").join("")
-}
-
-fn cells(texts: [Str]) -> List<Text> { texts.map(text => "{text}") }
-
-fn total(payments: Amounts) -> Text { yen(payments.values().sum(amount => Int(amount))) }
-
-fn yen(amount: Yen) -> Text { "¥{amount.with_commas()}" }

@@ -1,0 +1,24 @@
+// Lays out headings, tables and amounts for people to read.
+import cabling { Amounts, Yen }
+import printf
+import unicode { Align }
+
+// A name from the file mustn't be able to forge a line or drive the terminal. Tables see to that
+// too.
+pub fn heading(text: Str) -> Text { printf.replace_control_chars(text) + "\n" }
+
+// An indented table after a blank line, whose first column is names. It's left out if it has no
+// rows.
+pub fn columns(titles: [Str], rows: [List<Text>]) -> Text {
+  if rows.is_empty() { return "" }
+  var lines: List<List<Text>> = [cells(titles)]
+  lines.extend(rows)
+  alignments = List.filled_by(titles.size, at => if at == 0 { Align.left } else { Align.right })
+  "\n" + unicode.format_table(lines, alignments).lines().map(line => "  {line}\n").join("")
+}
+
+pub fn cells(texts: [Str]) -> List<Text> { texts.map(text => "{text}") }
+
+pub fn total(payments: Amounts) -> Text { yen(payments.values().sum(amount => Int(amount))) }
+
+pub fn yen(amount: Yen) -> Text { "¥{amount.with_commas()}" }
