@@ -1,6 +1,6 @@
 // The committee's file, and how it's entered in the library's books.
 import cabling {
-  Account, Amounts, Connection, Name, Network, NewPart, Problem, Purchase, Settlement, Years, Yen,
+  Amounts, Connection, Name, Network, NewPart, Problem, Purchase, Settlement, Years, Yen,
 }
 import json { Json }
 import time { Date }
@@ -47,6 +47,19 @@ pub data PayOut { date: Date, to: Map<Name, Int> }
 
 pub data PaySupplier { date: Date, amount: Yen }
 
+pub fn Event.date(self) -> Date {
+  match self {
+    :join(join) => join.date
+    :move(move) => move.date
+    :leave(leave) => leave.date
+    :replace(replacement) => replacement.date
+    :install(install) => install.date
+    :receive(receipt) => receipt.date
+    :pay_out(payout) => payout.date
+    :pay_supplier(payment) => payment.date
+  }
+}
+
 // Something that happened, with the money that it moved.
 pub type Entry =
   | founded(Date, Amounts)
@@ -73,9 +86,9 @@ Refusal is Shown {
 // A name that isn't known is refused, since a misspelled `paid_by` would bill the wrong people.
 pub fn read_history(source: [u8]) -> History { json.decode_strict<History>(source) }
 
-// Passes each entry to `record` as it's made, and returns the closing accounts. The entries aren't
+// Passes each entry to `record` as it's made, and returns the closing books. The entries aren't
 // kept, since a join's has a refund for every user of every part on its path.
-pub fn History.replay(self, record: fn(Entry)) -> List<Account> {
+pub fn History.replay(self, record: fn(Entry)) -> Network {
   var network = @found() catch problem { fail Refusal.founding(problem) }
   record(
     :founded(@founded, Map.of(network.accounts(), account => (account.household, account.paid)))
@@ -86,7 +99,7 @@ pub fn History.replay(self, record: fn(Entry)) -> List<Account> {
     record(entry)
   }
 
-  network.accounts()
+  network
 }
 
 fn History.found(self) -> Network {

@@ -18,7 +18,7 @@ test "each kind of event is entered" {
   var entries = List<Entry>()
   closing = read_history(hub_with(events.join(","))).replay(entry => entries.push(entry))
   expect entries.size == 5 and entries[0] is :founded(_, paid) and paid.values() == [600, 600]
-  expect closing.map(account => (account.is_connected, account.paid, account.refunded))
+  expect closing.accounts().map(account => (account.is_connected, account.paid, account.refunded))
     == [(false, 600, 200), (true, 625, 200), (true, 425, 0), (false, 7, 0)]
 }
 

@@ -1,25 +1,47 @@
 // latecomers FILE
+// latecomers FILE --balances [--minimum YEN] [--on DATE]
 //
 // Prints nothing on standard output unless the whole history is accepted.
+import cabling { Yen }
 import cli
 import io
 import system
-import ./history { read_history }
+import time { Date }
+import ./history { History, read_history }
+import ./reports { NoReport }
 import ./statement { statement }
 
 // Works out the joining fees and refunds in a shared network's history.
 data Options {
   file: cli.FileOrDash,  // the history, in JSON, or - for standard input
+  balances: Bool,        // print who owes what, and propose a payout
+  minimum: Yen?,         // with --balances, don't pay a connected household that's owed less
+  on: Date?,             // report as of the end of this day
 }
+  where balances or minimum is none, "--minimum needs --balances",
+    balances or on is none, "--on needs --balances"
 
-Options is cli.Cli { file as "FILE" }
+Options is cli.Cli {
+  file as "FILE", minimum as "--minimum YEN", on as "--on DATE"
+}
 
 fn main() -> u8 {
   options = cli.read<Options>("latecomers") catch e { return cli.report(e) }
   source = io.reader_or_stdin(options.file.path()).read_all() catch e { return report(2, "{e}") }
-  text = statement(read_history(source)) catch e { return report(1, "{e}") }
+  text = render(read_history(source), options) catch e {
+    return report(if e is NoReport(_) { 2 } else { 1 }, "{e}")
+  }
+
   io.write_stdout(text) catch e { return report(3, "the output is incomplete: {e}") }
   0
+}
+
+fn render(history: History, options: Options) -> Text {
+  if options.balances {
+    return reports.balances(history, options.on, options.minimum else 0)
+  }
+
+  statement(history)
 }
 
 fn report(exit_code: u8, message: Str) -> u8 {

@@ -216,3 +216,127 @@ test "a payment that's refused names the household at fault, if there is one" wi
       == refusal("events[3]: {message}")
   })
 }
+
+const balances_after_first_payments = """
+  Balances on 2021-04-01
+
+    Household    Owes  Is owed  Pay now
+    a              ¥0   ¥4,500   ¥4,500
+    b              ¥0   ¥4,500       ¥0
+    d          ¥2,000       ¥0       ¥0
+
+    Total               Amount
+    Cash in hand        ¥7,000
+    Owed by households  ¥2,000
+    Owed to households  ¥9,000
+    Owed to suppliers       ¥0
+    Pay now             ¥4,500
+
+  """
+
+// The households' rows of `--balances`, with single spaces, and then its five totals on one line.
+fn balances_of(history: Str, options: Str = "") -> List<Text> {
+  run = run_command("- --balances {options}".trim(), input: history)
+  expect run.exit_code == 0
+  rows = run.stdout.lines().filter(line => line.contains("¥")).map(line => line.words().list())
+  var lines: List<Text> = rows[..rows.size - 5].map(words => words.join(" "))
+  lines.push(rows.last_items(5).map(words => words[words.size - 1]).join(" "))
+  lines
+}
+
+test "the balances are printed in place of the statement" with scenarios {
+  with_tool(() => {
+    expect run_command("- --balances", input: after_first_payments([]))
+      == CommandResult { stdout: balances_after_first_payments }
+  })
+}
+
+test "the balances after a replacement, which is billed unless it has paid_by" with scenarios {
+  with_tool(() => {
+    billed = new_router(`"cost": 20000`)
+    expect balances_of(after_first_payments([billed])) == [
+      "a ¥500 ¥0 ¥0",
+      "b ¥500 ¥0 ¥0",
+      "c ¥5,000 ¥0 ¥0",
+      "d ¥7,000 ¥0 ¥0",
+      "¥7,000 ¥13,000 ¥0 ¥20,000 ¥0",
+    ]
+
+    payment = event("pay_supplier", `"amount": 7000`, "2021-05-01")
+    expect balances_of(after_first_payments([billed, payment]))[4] == "¥0 ¥13,000 ¥0 ¥13,000 ¥0"
+    expect balances_of(after_first_payments([new_router(`"cost": 4000`)])) == [
+      "a ¥0 ¥3,500 ¥0",
+      "b ¥0 ¥3,500 ¥0",
+      "c ¥1,000 ¥0 ¥0",
+      "d ¥3,000 ¥0 ¥0",
+      "¥7,000 ¥4,000 ¥7,000 ¥4,000 ¥0",
+    ]
+
+    direct = new_router(`"cost": 20000, "paid_by": {"a": 20000}`)
+    expect run_command("- --balances", input: after_first_payments([direct])).stdout
+      == balances_after_first_payments.replace("2021-04-01", "2021-05-01")
+  })
+}
+
+test "the minimum is for households that are connected on the report's date" with scenarios {
+  with_tool(() => {
+    history = after_d_joins([
+      event("receive", `"from": {"d": 8000}`),
+      event("leave", `"household": "c"`, "2021-05-01"),
+    ])
+
+    expect balances_of(history, "--minimum 3000 --on 2021-04-30")[2] == "c ¥0 ¥3,000 ¥3,000"
+    expect balances_of(history, "--minimum 3001 --on 2021-04-30")[2] == "c ¥0 ¥3,000 ¥0"
+    expect balances_of(history, "--minimum 3001 --on 2021-05-01")[2] == "c ¥0 ¥3,000 ¥3,000"
+    expect balances_of(history, "--minimum 3001")[2] == "c ¥0 ¥3,000 ¥3,000"
+  })
+}
+
+test "the example's balances, with no cash recorded" with scenarios {
+  with_tool(() => {
+    expect run_command("history.json --balances").stdout.starts_with("Balances on 2026-09-15\n")
+    rows = balances_of(example)
+    expect rows.has(each("202 ¥0 ¥14,174 ¥0", "305 ¥29,561 ¥0 ¥0", "105 ¥10,217 ¥0 ¥0"))
+    expect rows[rows.size - 1] == "¥0 ¥124,174 ¥14,174 ¥110,000 ¥0"
+  })
+}
+
+test "the balances bear the date that was asked for, and may have no households" with scenarios {
+  with_tool(() => {
+    expect run_command("- --balances --on 2030-01-01", input: after_first_payments([])).stdout
+      == balances_after_first_payments.replace("2021-04-01", "2030-01-01")
+    expect run_command("history.json --balances --on 2021-04-01").stdout == """
+      Balances on 2021-04-01
+
+        Total               Amount
+        Cash in hand            ¥0
+        Owed by households      ¥0
+        Owed to households      ¥0
+        Owed to suppliers       ¥0
+        Pay now                 ¥0
+
+      """
+  })
+}
+
+test "a mistake after the report's date still stops the report" with scenarios {
+  with_tool(() => {
+    history = after_first_payments([event("pay_out", `"to": {"d": 1}`, "2022-01-01")])
+    expect run_command("- --balances --on {each("2021-04-01", "2020-01-01")}", input: history)
+      == refusal("events[3]: d would get more than it's owed")
+  })
+}
+
+test "a report that makes no sense exits with 2, and isn't printed" with scenarios {
+  with_tool(() => {
+    (options, message) = each(
+      ("--on 2024-03-31", "--on needs"),
+      ("--minimum 0", "--minimum needs --balances"),
+      ("--balances --minimum -1", "--minimum"),
+      ("--balances --on 2023-02-29", "--on"),
+      ("--balances --on 2021-03-31", "--on is before the founding, on 2021-04-01"),
+    )
+    run = run_command("history.json {options}")
+    expect run.exit_code == 2 and run.stdout == "" and run.stderr.contains(message)
+  })
+}

@@ -6,7 +6,7 @@ import ./layout { cells, columns, heading, total, yen }
 pub fn statement(history: History) -> Text {
   var text = ""
   closing = history.replay(entry => text.add(describe(entry) + "\n"))
-  text + heading("Accounts") + accounts(closing)
+  text + heading("Accounts") + accounts(closing.accounts())
 }
 
 fn describe(entry: Entry) -> Text {
