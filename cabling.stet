@@ -9,6 +9,7 @@ import ./src/cabling/equipment
 import ./src/cabling/households
 import ./src/cabling/money
 import ./src/cabling/network
+import ./src/cabling/notice
 import ./src/cabling/part
 import ./src/cabling/parts
 import ./src/cabling/problem
@@ -24,6 +25,8 @@ pub type Settlement = parts.Settlement
 pub type Charge = part.Charge
 pub type Account = network.Account
 pub type Balances = network.Balances
+pub type Notice = notice.Notice
+pub type NoticeLine = notice.NoticeLine
 pub type Problem = problem.Problem
 
 pub type Name = money.Name

@@ -86,17 +86,16 @@ Refusal is Shown {
 // A name that isn't known is refused, since a misspelled `paid_by` would bill the wrong people.
 pub fn read_history(source: [u8]) -> History { json.decode_strict<History>(source) }
 
-// Passes each entry to `record` as it's made, and returns the closing books. The entries aren't
-// kept, since a join's has a refund for every user of every part on its path.
-pub fn History.replay(self, record: fn(Entry)) -> Network {
+// Passes each entry to `record` with the books just after it, and returns the closing books. The
+// entries aren't kept, since a join's has a refund for every user of every part on its path.
+pub fn History.replay(self, record: fn(Entry, Network)) -> Network {
   var network = @found() catch problem { fail Refusal.founding(problem) }
-  record(
-    :founded(@founded, Map.of(network.accounts(), account => (account.household, account.paid)))
-  )
+  payments = Map.of(network.accounts(), account => (account.household, account.paid))
+  record(:founded(@founded, payments), network)
 
   for index, event in @events {
     entry = enter(edit network, event) catch problem { fail Refusal.event(index, problem) }
-    record(entry)
+    record(entry, network)
   }
 
   network

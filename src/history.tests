@@ -16,7 +16,7 @@ test "each kind of event is entered" {
       + `"life_years": 5, "paid_by": {"d": 7}}`,
   ]
   var entries = List<Entry>()
-  closing = read_history(hub_with(events.join(","))).replay(entry => entries.push(entry))
+  closing = read_history(hub_with(events.join(","))).replay((entry, _) => entries.push(entry))
   expect entries.size == 5 and entries[0] is :founded(_, paid) and paid.values() == [600, 600]
   expect closing.accounts().map(account => (account.is_connected, account.paid, account.refunded))
     == [(false, 600, 200), (true, 625, 200), (true, 425, 0), (false, 7, 0)]
@@ -42,7 +42,7 @@ test "a purchase's payers, cost and life reach the books, whatever kind it is" {
   )
   join = c_joins.replace("2021-01-01", "2021-03-07").replace("hub", part)
   var entries = List<Entry>()
-  _ = read_history(source.replace("JOIN", join)).replay(entry => entries.push(entry))
+  _ = read_history(source.replace("JOIN", join)).replay((entry, _) => entries.push(entry))
   :joined(_, settlement) = entries[entries.size - 1] else panic("the last event is a join")
   charge = settlement.charges[part]
   expect charge.value == 30_000
@@ -51,12 +51,12 @@ test "a purchase's payers, cost and life reach the books, whatever kind it is" {
 }
 
 test "a refusal says which event it's about" {
-  expect read_history(hub_with("{c_joins},{c_joins}")).replay(_ => {}) fails :event(
+  expect read_history(hub_with("{c_joins},{c_joins}")).replay((_, _) => {}) fails :event(
     1,
     :already_connected("c"),
   )
   expect read_history(hub_with("").replace(`"b": "hub"`, `"b": "roof"`))
-    .replay(_ => {}) fails :founding(:unknown_part("roof"))
+    .replay((_, _) => {}) fails :founding(:unknown_part("roof"))
 }
 
 test "a file with a bad value or a misspelled field is refused" {

@@ -1,5 +1,5 @@
 // Lays out headings, tables and amounts for people to read.
-import cabling { Amounts, Yen }
+import cabling { Amounts }
 import printf
 import unicode { Align }
 
@@ -7,13 +7,14 @@ import unicode { Align }
 // too.
 pub fn heading(text: Str) -> Text { printf.replace_control_chars(text) + "\n" }
 
-// An indented table after a blank line, whose first column is names. It's left out if it has no
-// rows.
-pub fn columns(titles: [Str], rows: [List<Text>]) -> Text {
+// An indented table after a blank line, whose first columns are words, and the rest figures. It's
+// left out if it has no rows.
+pub fn columns(titles: [Str], rows: [List<Text>], word_columns: Int = 1) -> Text {
   if rows.is_empty() { return "" }
   var lines: List<List<Text>> = [cells(titles)]
   lines.extend(rows)
-  alignments = List.filled_by(titles.size, at => if at == 0 { Align.left } else { Align.right })
+  alignments =
+    List.filled_by(titles.size, at => if at < word_columns { Align.left } else { Align.right })
   "\n" + unicode.format_table(lines, alignments).lines().map(line => "  {line}\n").join("")
 }
 
@@ -21,4 +22,6 @@ pub fn cells(texts: [Str]) -> List<Text> { texts.map(text => "{text}") }
 
 pub fn total(payments: Amounts) -> Text { yen(payments.values().sum(amount => Int(amount))) }
 
-pub fn yen(amount: Yen) -> Text { "¥{amount.with_commas()}" }
+pub fn yen(amount: Int) -> Text {
+  if amount < 0 { "-¥{(-amount).with_commas()}" } else { "¥{amount.with_commas()}" }
+}

@@ -1,8 +1,9 @@
 // latecomers FILE
 // latecomers FILE --balances [--minimum YEN] [--on DATE]
+// latecomers FILE --household NAME [--on DATE]
 //
 // Prints nothing on standard output unless the whole history is accepted.
-import cabling { Yen }
+import cabling { Name, Yen }
 import cli
 import io
 import system
@@ -16,13 +17,15 @@ data Options {
   file: cli.FileOrDash,  // the history, in JSON, or - for standard input
   balances: Bool,        // print who owes what, and propose a payout
   minimum: Yen?,         // with --balances, don't pay a connected household that's owed less
+  household: Name?,      // print the entries that changed this household's balance
   on: Date?,             // report as of the end of this day
 }
   where balances or minimum is none, "--minimum needs --balances",
-    balances or on is none, "--on needs --balances"
+    balances or household is not none or on is none, "--on needs --balances or --household",
+    not balances or household is none, "--balances and --household can't be used together"
 
 Options is cli.Cli {
-  file as "FILE", minimum as "--minimum YEN", on as "--on DATE"
+  file as "FILE", minimum as "--minimum YEN", household as "--household NAME", on as "--on DATE"
 }
 
 fn main() -> u8 {
@@ -41,6 +44,7 @@ fn render(history: History, options: Options) -> Text {
     return reports.balances(history, options.on, options.minimum else 0)
   }
 
+  if options.household is some(name) { return reports.notice(history, options.on, name) }
   statement(history)
 }
 

@@ -322,7 +322,8 @@ test "the balances bear the date that was asked for, and may have no households"
 test "a mistake after the report's date still stops the report" with scenarios {
   with_tool(() => {
     history = after_first_payments([event("pay_out", `"to": {"d": 1}`, "2022-01-01")])
-    expect run_command("- --balances --on {each("2021-04-01", "2020-01-01")}", input: history)
+    option = each("--balances", "--household a", "--household z")
+    expect run_command("- {option} --on {each("2021-04-01", "2020-01-01")}", input: history)
       == refusal("events[3]: d would get more than it's owed")
   })
 }
@@ -331,6 +332,11 @@ test "a report that makes no sense exits with 2, and isn't printed" with scenari
   with_tool(() => {
     (options, message) = each(
       ("--on 2024-03-31", "--on needs"),
+      ("--balances --household 101", "--balances and --household can't be used together"),
+      ("--household 101 --minimum 1000", "--minimum needs --balances"),
+      ("--household 105 --on 2026-04-30", "no household named 105 is in the books on 2026-04-30"),
+      ("--household １０５", "no household named １０５ is in the books on 2026-09-15"),
+      ("--household 101 --on 2021-03-31", "--on is before the founding, on 2021-04-01"),
       ("--minimum 0", "--minimum needs --balances"),
       ("--balances --minimum -1", "--minimum"),
       ("--balances --on 2023-02-29", "--on"),
@@ -338,5 +344,65 @@ test "a report that makes no sense exits with 2, and isn't printed" with scenari
     )
     run = run_command("history.json {options}")
     expect run.exit_code == 2 and run.stdout == "" and run.stderr.contains(message)
+  })
+}
+
+fn notice_of(history: Str, options: Str) -> Text {
+  run = run_command("- --household {options}", input: history)
+  expect run.exit_code == 0
+  run.stdout
+}
+
+test "a notice lists each entry that changed the household's balance" with scenarios {
+  with_tool(() => {
+    history = after_first_payments([new_router(`"cost": 20000`)])
+    expect notice_of(history, "c") == """
+      On 2021-05-01, c owes ¥5,000
+
+        Date        Entry                Amount  Balance
+        2021-04-01  d joins at east      ¥3,000   ¥3,000
+        2021-04-01  Paid out            -¥3,000       ¥0
+        2021-05-01  router is replaced  -¥5,000  -¥5,000
+
+      """
+    expect notice_of(history, "c --on 2021-04-30") == """
+      On 2021-04-30, c owes nothing
+
+        Date        Entry             Amount  Balance
+        2021-04-01  d joins at east   ¥3,000   ¥3,000
+        2021-04-01  Paid out         -¥3,000       ¥0
+
+      """
+    expect notice_of(history, "a --on 2021-04-30").starts_with("On 2021-04-30, a is owed ¥4,500\n")
+    expect notice_of(history, "d") == """
+      On 2021-05-01, d owes ¥7,000
+
+        Date        Entry                 Amount   Balance
+        2021-04-01  d joins at east     -¥12,000  -¥12,000
+        2021-04-01  Received             ¥10,000   -¥2,000
+        2021-05-01  router is replaced   -¥5,000   -¥7,000
+
+      """
+  })
+}
+
+test "a notice shows a move, and has no table until the balance has changed" with scenarios {
+  with_tool(() => {
+    history = example_with([move_303("switch-2")])
+    expect notice_of(history, "303") == """
+      On 2022-06-01, 303 owes ¥4,240
+
+        Date        Entry                   Amount  Balance
+        2022-06-01  303 moves to switch-2  -¥4,240  -¥4,240
+
+      """
+    expect notice_of(history, "101") == "On 2022-06-01, 101 owes nothing\n"
+  })
+}
+
+test "a name can't forge a line in a notice" with scenarios {
+  with_tool(() => {
+    output = notice_of(example.replace(`"305"`, `"x\nforged"`), "101")
+    expect output.contains("forged joins") and not output.contains("\nforged")
   })
 }

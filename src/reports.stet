@@ -1,22 +1,23 @@
 // The treasurer's reports. Each is as of the end of the day `on`, or else of the last entry.
-import cabling { Yen }
+import cabling { Name, Notice, Yen }
 import time { Date }
-import ./history { History }
+import ./history { Entry, History }
 import ./layout { cells, columns, heading, total, yen }
 
 // The history was accepted, but has no such report.
-pub type NoReport = before_founding(founded: Date)
+pub type NoReport = before_founding(founded: Date) | not_in_books(Name, on: Date)
 
 NoReport is Shown {
   fn text(self) -> Text {
     match self {
       :before_founding(founded) => "--on is before the founding, on {founded}"
+      :not_in_books(household, on) => "no household named {household} is in the books on {on}"
     }
   }
 }
 
 pub fn balances(history: History, on: Date?, minimum: Yen) -> Text {
-  network = as_of(history, on).replay(_ => {})
+  network = as_of(history, on).replay((_, _) => {})
   figures = network.balances()
   payout = network.proposed_payout(minimum)
   rows = figures.by_household.map((household, balance) => cells([
@@ -39,10 +40,43 @@ pub fn balances(history: History, on: Date?, minimum: Yen) -> Text {
     + columns(["Total", "Amount"], totals)
 }
 
+pub fn notice(history: History, on: Date?, household: Name) -> Text {
+  var changes = Notice.new(household)
+  network = as_of(history, on).replay((entry, books) => changes.follow(books, caption(entry)))
+  date = on else network.today
+  if not network.has_account(household) { fail NoReport.not_in_books(household, date) }
+  rows = changes.lines.map(line => cells([
+    "{line.date}",
+    line.entry,
+    yen(line.amount),
+    yen(line.balance),
+  ]))
+
+  heading("On {date}, {household} {standing(changes.balance)}")
+    + columns(["Date", "Entry", "Amount", "Balance"], rows, word_columns: 2)
+}
+
+fn standing(balance: Int) -> Text {
+  if balance == 0 { return "owes nothing" }
+  if balance < 0 { "owes {yen(-balance)}" } else { "is owed {yen(balance)}" }
+}
+
+fn caption(entry: Entry) -> Text {
+  match entry {
+    :joined(join, _) => "{join.household} joins at {join.at}"
+    :moved(move, _) => "{move.household} moves to {move.to}"
+    :replaced(replacement, _) => "{replacement.part} is replaced"
+    :received(_, _) => "Received"
+    :paid_out(_, _) => "Paid out"
+    // These change no balance, so they get no line.
+    :founded(_, _) | :left(_) | :installed(_, _) | :paid_supplier(_) => ""
+  }
+}
+
 // Leaves out the later events, but only if they'd be accepted too.
 fn as_of(history: History, on: Date?) -> History {
   last_day = on else return history
-  _ = history.replay(_ => {})
+  _ = history.replay((_, _) => {})
   if last_day < history.founded { fail NoReport.before_founding(history.founded) }
   History { ..history, events: history.events.filter(event => event.date() <= last_day) }
 }

@@ -5,7 +5,7 @@ import ./layout { cells, columns, heading, total, yen }
 
 pub fn statement(history: History) -> Text {
   var text = ""
-  closing = history.replay(entry => text.add(describe(entry) + "\n"))
+  closing = history.replay((entry, _) => text.add(describe(entry) + "\n"))
   text + heading("Accounts") + accounts(closing.accounts())
 }
 

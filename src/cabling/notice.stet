@@ -1,0 +1,25 @@
+// The notice for one door: each entry that changed a household's balance.
+import time { Date }
+import ./money { Name }
+import ./network { Network }
+
+// It follows the books as they're written. They keep no such list for everyone, since one join can
+// refund every household.
+pub type Notice {
+  pub readonly household: Name,
+  pub readonly balance: Int,
+  pub readonly lines: List<NoticeLine>,
+}
+
+// `amount` is what the entry added to the balance, and `balance` is what that came to.
+pub data NoticeLine { date: Date, entry: Text, amount: Int, balance: Int }
+
+pub fn Notice.new(household: Name) -> Notice { Notice { household, balance: 0, lines: [] } }
+
+// Call this after every entry, with the words for it.
+pub fn Notice.follow(edit self, network: Network, entry: Str) {
+  balance = network.balance_of(@household)
+  if balance == @balance { return }
+  @lines.push(NoticeLine { date: network.today, entry, amount: balance - @balance, balance })
+  @balance = balance
+}
