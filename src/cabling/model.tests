@@ -25,19 +25,34 @@ type Step =
   | leave(Who)
   | replace(part: u8, Order)
   | install(upstream: u8, Order)
+  | cash(List<CashStep>)
+
+type CashStep =
+  | receive(Map<Who, Sum>)
+  | pay_out(Map<Who, Sum>)
+  | pay_supplier(Sum)
+  | pay_proposal(minimum: Sum, near: Who)
+
+// A sum is often within a yen of what's due, or of the cash in hand, where the refusals begin.
+type Sum = any_yen(u32) | due(off: Off) | all_cash(off: Off)
+type Off = Int where -1 <= it <= 1
 
 type Branches = List<(u8, Order)> where it.size <= 4
 data Founding { root: Order, branches: Branches, founders: Map<Who, u8> }
 
 data Stake { who: Who, yen: Int }
 data ModelPart { upstream: Int?, cost: Int, installed: Date, life: Int, stakes: List<Stake> }
-data ModelAccount { paid: Int = 0, refunded: Int = 0 }
+
+// `put_in` is what a household paid directly or handed over, less what was paid out to it.
+data ModelAccount { paid: Int = 0, refunded: Int = 0, balance: Int = 0, put_in: Int = 0 }
 
 data Model {
   parts: List<ModelPart> = [],
   plugs: Map<Who, Int> = Map(),
   accounts: Map<Who, ModelAccount> = Map(),
   today: Date,
+  cash: Int = 0,
+  owed_to_suppliers: Int = 0,
 }
 
 fn Bill.cost(self) -> Int {
@@ -98,7 +113,7 @@ fn Model.lacks_payers(self, part: Int, order: Order) -> Bool {
   order.bill is :split(cost) and cost > 0 and @user_count(part) == 0
 }
 
-fn Model.buy(edit self, part: Int, order: Order) -> Map<Text, Int> {
+fn Model.buy(edit self, part: Int, order: Order, is_billed: Bool = false) -> Map<Text, Int> {
   var payers = List<Who>(), amounts = List<Int>()
   match order.bill {
     :split(cost) => {
@@ -117,9 +132,16 @@ fn Model.buy(edit self, part: Int, order: Order) -> Map<Text, Int> {
     seat = @seat(who, part)
     @parts[part].stakes[seat].yen = amounts[at]
     @account(who).paid += amounts[at]
+    if is_billed {
+      @account(who).balance -= amounts[at]
+    } else {
+      @account(who).put_in += amounts[at]
+    }
+
     payments[who.name] = amounts[at]
   }
 
+  if is_billed { @owed_to_suppliers += order.bill.cost() }
   @parts[part].cost = order.bill.cost()
   @parts[part].installed = @today
   @parts[part].life = order.life
@@ -147,13 +169,57 @@ fn Model.charge(edit self, who: Who, part: Int, edit refunds: Map<Text, Int>) ->
   }
 
   @account(who).paid += fee
+  @account(who).balance -= fee
   for at, holder in holders {
     @account(holder).refunded += back[at]
+    @account(holder).balance += back[at]
     @parts[part].stakes[at].yen = held[at] - back[at] + if at == seat { fee } else { 0 }
     if back[at] > 0 { refunds.get_or_insert(holder.name, 0) += back[at] }
   }
 
   fee
+}
+
+fn Model.balance(self, who: Who) -> Int { @accounts.get(who)?.balance else 0 }
+
+fn Model.yen(self, sum: Sum, due: Int) -> Int {
+  match sum {
+    :any_yen(yen) => yen
+    :due(off) => max(due.abs() + off, 0)
+    :all_cash(off) => max(@cash + off, 0)
+  }
+}
+
+fn Model.can_list(self, listed: Map<Who, Int>) -> Bool {
+  listed.size > 0 and listed.all((who, yen) => @accounts.has(who) and yen >= 1)
+}
+
+// Money from a household, or to it if that's negative.
+fn Model.hand_over(edit self, who: Who, yen: Int) {
+  @account(who).balance += yen
+  @account(who).put_in += yen
+  @cash += yen
+}
+
+// Goes through those who are owed by picking the first of the largest, again and again.
+fn Model.proposal(self, minimum: Int) -> Map<Who, Int> {
+  var waiting = @accounts.keys().filter(who => @balance(who) > 0), payout = Map<Who, Int>()
+  while waiting.find_where(who => waiting.all(other => @balance(other) <= @balance(who)))
+      is some(at) {
+    who = waiting.remove(at)
+    is_covered = payout.values().sum() + @balance(who) + @owed_to_suppliers <= @cash
+    if is_covered and (@balance(who) >= minimum or not @plugs.has(who)) {
+      payout[who] = @balance(who)
+    }
+  }
+
+  payout
+}
+
+fn by_name(listed: Map<Who, Int>) -> Amounts {
+  var amounts = Amounts()
+  for who, yen in listed { amounts[who.name] = yen }
+  amounts
 }
 
 fn plain(amounts: Amounts) -> Map<Text, Int> {
@@ -265,7 +331,8 @@ fn take_step(edit network: Network, edit model: Model, step: Step) {
         return
       }
 
-      expect plain(network.replace(date, "{part}", order.purchase())) == model.buy(part, order)
+      expect plain(network.replace(date, "{part}", order.purchase()))
+        == model.buy(part, order, is_billed: order.bill is :split(_))
     }
     :install(pick, order) => {
       part = model.parts.size
@@ -279,7 +346,72 @@ fn take_step(edit network: Network, edit model: Model, step: Step) {
       model.extend(upstream)
       expect plain(network.install(date, new_part)) == model.buy(part, order)
     }
+    :cash(steps) => for cash_step in steps {
+      take_cash_step(edit network, edit model, cash_step)
+      expect_same_cash(network, model)
+    }
   }
+}
+
+fn take_cash_step(edit network: Network, edit model: Model, step: CashStep) {
+  date = model.today
+  match step {
+    :receive(sums) => {
+      from = Map.of(sums.keys(), who => (who, model.yen(sums[who], model.balance(who))))
+      if not model.can_list(from) {
+        expect network.receive(date, by_name(from)) fails _
+        return
+      }
+
+      network.receive(date, by_name(from))
+      for who, yen in from { model.hand_over(who, yen) }
+    }
+    :pay_out(sums) => {
+      to = Map.of(sums.keys(), who => (who, model.yen(sums[who], model.balance(who))))
+      if not model.can_list(to)
+          or to.any((who, yen) => yen > model.balance(who))
+          or to.values().sum() > model.cash {
+        expect network.pay_out(date, by_name(to)) fails _
+        return
+      }
+
+      network.pay_out(date, by_name(to))
+      for who, yen in to { model.hand_over(who, -yen) }
+    }
+    :pay_supplier(sum) => {
+      yen = model.yen(sum, model.owed_to_suppliers)
+      if yen < 1 or yen > model.owed_to_suppliers or yen > model.cash {
+        expect network.pay_supplier(date, yen) fails _
+        return
+      }
+
+      network.pay_supplier(date, yen)
+      model.cash -= yen
+      model.owed_to_suppliers -= yen
+    }
+    :pay_proposal(sum, near) => {
+      minimum = model.yen(sum, model.balance(near))
+      payout = model.proposal(minimum)
+      expect network.proposed_payout(minimum) == by_name(payout)
+      if not payout.is_empty() { network.pay_out(date, network.proposed_payout(minimum)) }
+      for who, yen in payout { model.hand_over(who, -yen) }
+    }
+  }
+}
+
+fn expect_same_cash(network: Network, model: Model) {
+  figures = network.balances()
+  balances = model.accounts.map((who, account) => ("{who.name}", account.balance))
+  expect figures.by_household.map((household, balance) => ("{household}", balance))
+    == balances.filter(((_, balance)) => balance != 0)
+  expect figures.cash_in_hand == model.cash and figures.owed_to_suppliers == model.owed_to_suppliers
+  expect figures.owed_by_households == balances.sum(((_, balance)) => max(-balance, 0))
+  expect figures.owed_to_households == balances.sum(((_, balance)) => max(balance, 0))
+  expect network.proposed_payout() == by_name(model.proposal(0))
+
+  expect figures.cash_in_hand + figures.owed_by_households
+    == figures.owed_to_households + figures.owed_to_suppliers
+  for _, account in model.accounts { expect account.put_in >= 0 }
 }
 
 fn expect_same_accounts(network: Network, model: Model) {
@@ -295,6 +427,7 @@ fn expect_same_accounts(network: Network, model: Model) {
   }
 
   for account in network.accounts() { expect account.refunded <= account.paid }
+  expect_same_cash(network, model)
 }
 
 fn compare_history(founding: Founding, steps: [Step]) {
