@@ -1,6 +1,7 @@
 #!/usr/bin/env python3
 # Runs a long history of a large building through the built program, $PROGRAM, and checks the rules
-# against the statement that it prints. An argument sets the number of events.
+# against the statement and the reports that it prints. An argument sets the number of events, not
+# counting the receipts between them.
 import calendar
 import datetime
 import json
@@ -46,14 +47,13 @@ for number in range(event_count):
         connected.append(gone.pop(rng.randrange(len(gone))) if roll < 0.3 and gone else f"h{number}")
         at = places[connected[-1]] = f"switch-{rng.randrange(FLOORS)}"
         events.append({"date": date, "event": "join", "household": connected[-1], "at": at})
-
-with open("history.json", "w") as file:
-    json.dump({"founded": str(founded), "parts": parts, "founders": founders, "events": events}, file)
-output = subprocess.run([os.environ["PROGRAM"], "history.json"], check=True, stdout=subprocess.PIPE)
+    if number % 5 == 0:
+        payers = [f"founder-{number % FLOORS}"] + connected[-3:] + gone[-1:]
+        events.append({"date": date, "event": "receive", "from": {payer: 1 + number * 7919 % 250_000 for payer in payers}})
 
 
 def yen(cell):
-    return int(cell.lstrip("¥").replace(",", ""))
+    return int(cell.replace("¥", "").replace(",", ""))
 
 
 def path_from(part):
@@ -61,13 +61,21 @@ def path_from(part):
 
 
 # Each section is a heading's words and its tables, which are found by their first title.
-sections = []
-for block in output.stdout.decode().split("\n\n"):
-    rows = [line.split() for line in block.splitlines()]
-    if block.startswith(" "):
-        sections[-1][1][rows[0][0]] = rows[1:]
-    else:
-        sections.append((rows[0], {}))
+def run(*options):
+    with open("history.json", "w") as file:
+        json.dump({"founded": str(founded), "parts": parts, "founders": founders, "events": events}, file)
+    output = subprocess.run([os.environ["PROGRAM"], "history.json", *options], check=True, stdout=subprocess.PIPE)
+    sections = []
+    for block in output.stdout.decode().split("\n\n"):
+        rows = [line.split() for line in block.splitlines()]
+        if block.startswith(" "):
+            sections[-1][1][rows[0][0]] = rows[1:]
+        else:
+            sections.append((rows[0], {}))
+    return sections
+
+
+sections = run()
 assert len(sections) == len(events) + 2
 
 def value_on(date, installed, bought):
@@ -111,3 +119,41 @@ for event, (heading, tables) in zip([{"event": "found"}] + events, sections):
 accounts = {row[0]: (yen(row[1]), yen(row[2])) for row in sections[-1][1]["Household"]}
 assert accounts == {household: (paid[household], refunded[household]) for household in paid}
 assert sum(refunded.values()) > 0
+
+# The reports have to agree with the statement, whose founding was paid directly.
+balances, running, cash, suppliers = Counter(), [], 0, 0
+for event, (heading, tables) in zip(events, sections[1:]):
+    earlier = balances["founder-0"]
+    if event["event"] in ("join", "move"):
+        balances[event["household"]] -= yen(heading[-1])
+    for title, sign in [("Refund", 1), ("Received", 1), ("Paid", -1)]:
+        for household, amount in tables.get(title, []):
+            balances[household] += sign * yen(amount)
+    cash += sum(event.get("from", {}).values())
+    suppliers += event.get("cost", 0)
+    if balances["founder-0"] != earlier:
+        running.append((event["date"], balances["founder-0"] - earlier, balances["founder-0"]))
+
+[(_, tables)] = run("--household", "founder-0", "--on", date)
+assert [(row[0], yen(row[-2]), yen(row[-1])) for row in tables["Date"]] == running
+
+
+# Returns the proposal.
+def check_balances():
+    [(_, tables)] = run("--balances", "--minimum", "1000")
+    listed = [(row[0], yen(row[2]) - yen(row[1])) for row in tables["Household"]]
+    assert listed == [(household, balances[household]) for household in accounts if balances[household]]
+    proposal = {row[0]: yen(row[3]) for row in tables["Household"] if yen(row[3])}
+    owed_by, owed_to = sum((-balances).values()), sum((+balances).values())
+    assert [yen(row[-1]) for row in tables["Total"]] == [cash, owed_by, owed_to, suppliers, sum(proposal.values())]
+    assert cash + owed_by == owed_to + suppliers
+    return proposal
+
+
+proposal = check_balances()
+assert proposal
+events.append({"date": date, "event": "pay_out", "to": proposal})
+events.append({"date": date, "event": "pay_supplier", "amount": suppliers})
+balances.subtract(proposal)
+cash, suppliers = cash - sum(proposal.values()) - suppliers, 0
+assert not check_balances()
