@@ -88,6 +88,8 @@ pub fn Network.found(date: Date, new_parts: [NewPart], founders: [Connection]) -
     every _, part in result.parts { part.has_no_past() }
   }
 
+  claim if succeeds { result.cash_book.is_blank() }
+
   tree = wire(new_parts)
   var households = Households()
   users = plug_in(edit households, tree, founders)
@@ -149,6 +151,10 @@ pub fn Network.join(edit self, date: Date, household: Name, at: Name) -> Settlem
   claim if succeeds { @tree.is_path(at, result.charges.keys()) }
   claim if succeeds { @has_charged_fairly(old self, household, date, result) }
   claim if succeeds { @has_recorded_settlement(old self, household, date, result) }
+  claim if succeeds {
+    @cash_book.has_charged(old @cash_book, household, result.fee, result.refunds)
+  }
+
   claim identical(@tree, old @tree)
   claim if succeeds {
     @differs_only_in(old self, result.charges.keys()) and @today == date
@@ -196,7 +202,7 @@ pub fn Network.leave(edit self, date: Date, household: Name) fails Problem {
   claim every name: Name { @paid_by(name) == (old self).paid_by(name) }
   claim every name: Name { @refunded_to(name) == (old self).refunded_to(name) }
   claim has_same_stakes(@parts, old @parts)
-  claim @turnover == old @turnover
+  claim @turnover == old @turnover and identical(@cash_book, old @cash_book)
   claim identical(@tree, old @tree)
   claim if succeeds { @has_moved(old self, household, none) and @today == date }
   claim @has_added_names(old self, [])
@@ -245,6 +251,9 @@ pub fn Network.move(edit self, date: Date, household: Name, to: Name) -> Settlem
 
   claim if succeeds { @has_charged_fairly(old self, household, date, result) }
   claim if succeeds { @has_recorded_settlement(old self, household, date, result) }
+  claim if succeeds {
+    @cash_book.has_charged(old @cash_book, household, result.fee, result.refunds)
+  }
 
   // Nobody pays, is refunded or loses a stake for a part that the mover was already using.
   claim every name, part in old @parts {
@@ -326,6 +335,11 @@ pub fn Network.replace(edit self, date: Date, name: Name, purchase: Purchase) ->
   claim has_same_plugs(@households, old @households)
   claim if succeeds { @has_recorded(old self, result) }
   claim if succeeds { @has_added_names(old self, purchase.listed_payers()) }
+  claim if succeeds and purchase.paid_by is none {
+    @cash_book.has_billed(old @cash_book, result, purchase.cost)
+  } else {
+    identical(@cash_book, old @cash_book)
+  }
 
   @check_date(date)
   users = (@parts.get(name) else fail Problem.unknown_part(name)).users()
@@ -367,7 +381,7 @@ pub fn Network.install(edit self, date: Date, new_part: NewPart) -> Amounts fail
 
   claim if succeeds { @parts[new_part.name].is_owned_by(result) }
   claim if succeeds { @tree.has_added(old @tree, new_part.name, new_part.upstream) }
-  claim @differs_only_in(old self, [new_part.name])
+  claim @differs_only_in(old self, [new_part.name]) and identical(@cash_book, old @cash_book)
   claim has_same_plugs(@households, old @households)
   claim if succeeds { @has_recorded(old self, result) }
   claim if succeeds {
@@ -406,6 +420,18 @@ pub fn Network.install(edit self, date: Date, new_part: NewPart) -> Amounts fail
 
 // Records money from households. What's too little or too much stays in their balances.
 pub fn Network.receive(edit self, date: Date, from: Amounts) fails Problem {
+  claim if fails { identical(self, old self) }
+  claim succeeds
+    == (old @today <= date
+      and (old self).can_list(from)
+      and (old self).has_room_for(from.values().sum()))
+  claim if succeeds {
+    @cash_book.has_received(old @cash_book, from) and @today == date
+  }
+
+  claim if succeeds { @turnover == old @turnover + from.values().sum() }
+  claim @has_same_accounts(old self)
+
   @check_date(date)
   @check_listed(from)
   turnover = turnover_after(@turnover, from)
@@ -416,6 +442,14 @@ pub fn Network.receive(edit self, date: Date, from: Amounts) fails Problem {
 
 // Records money to households, each of which has to be owed at least that much.
 pub fn Network.pay_out(edit self, date: Date, to: Amounts) fails Problem {
+  claim if fails { identical(self, old self) }
+  claim succeeds == (old @today <= date and (old self).can_pay_out(to))
+  claim if succeeds {
+    @cash_book.has_paid_out(old @cash_book, to) and @today == date
+  }
+
+  claim @has_same_accounts(old self) and @turnover == old @turnover
+
   @check_date(date)
   @check_listed(to)
   @cash_book.pay_out(to)
@@ -424,6 +458,16 @@ pub fn Network.pay_out(edit self, date: Date, to: Amounts) fails Problem {
 
 // Records money to suppliers, for the replacements that were billed.
 pub fn Network.pay_supplier(edit self, date: Date, amount: Yen) fails Problem {
+  claim if fails { identical(self, old self) }
+  claim succeeds
+    == (old @today <= date
+      and 1 <= amount <= min((old self).owed_to_suppliers(), (old self).cash_in_hand()))
+  claim if succeeds {
+    @cash_book.has_paid_supplier(old @cash_book, amount) and @today == date
+  }
+
+  claim @has_same_accounts(old self) and @turnover == old @turnover
+
   @check_date(date)
   if amount < 1 { fail Problem.below_one_yen(none) }
   @cash_book.pay_supplier(amount)
@@ -607,6 +651,22 @@ pub spec fn Network.can_buy(self, purchase: Purchase, date: Date, user_count: In
     and @spellings.can_add(purchase.listed_payers())
 }
 
+// Somebody is listed, and each is in the books, for at least ¥1.
+pub spec fn Network.can_list(self, amounts: Amounts) -> Bool {
+  amounts.size > 0 and every name, amount in amounts { @households.has(name) and amount >= 1 }
+}
+
+pub spec fn Network.can_pay_out(self, amounts: Amounts) -> Bool {
+  @can_list(amounts) and @cash_book.can_pay_out(amounts)
+}
+
+// Every stake, account and plug is as it was.
+pub spec fn Network.has_same_accounts(self, earlier: Network) -> Bool {
+  identical(@parts, earlier.parts)
+    and identical(@households, earlier.households)
+    and identical(@tree, earlier.tree)
+}
+
 pub spec fn Network.has_room_for(self, amount: Int) -> Bool { @turnover + amount < 1 << 63 }
 
 // The books of every other part are as they were.
@@ -635,6 +695,8 @@ fn Network.check_date(self, date: Date) {
 }
 
 fn Network.check_listed(self, amounts: Amounts) {
+  claim succeeds == @can_list(amounts)
+
   if amounts.is_empty() { fail Problem.nobody_listed }
   for household, amount in amounts {
     if not @has_account(household) { fail Problem.unknown_household(household) }
@@ -663,6 +725,9 @@ fn check_room(turnover: Yen, amount: Yen) {
 }
 
 fn turnover_after(turnover: Yen, receipts: Amounts) -> Yen {
+  claim succeeds == (turnover + receipts.values().sum() < 1 << 63)
+  claim if succeeds { result == turnover + receipts.values().sum() }
+
   var total = turnover
   for amount in receipts.values() {
     check_room(total, amount)
