@@ -1,5 +1,7 @@
 // The treasurer's cash book: who owes what, and what money has changed hands.
+import ./households { Households }
 import ./money { Amounts, Name, Yen, amount_for }
+import ./parts { Parts, total_paid, total_refunded }
 import ./problem { Problem }
 
 pub type CashBook { tabs: Tabs, pub readonly cash: Yen, pub readonly owed_to_suppliers: Yen }
@@ -128,7 +130,31 @@ pub spec fn balance_in(tab: Tab) -> Int { tab.refunded + tab.received - tab.char
 
 spec fn total_balance(tabs: Tabs) -> Int { tabs.values().sum(tab => balance_in(tab)) }
 
+// What the household's account shows as paid, but for its fees and bills.
+pub spec fn CashBook.paid_directly(self, parts: Parts, household: Name) -> Int {
+  total_paid(parts, household) - @tab(household).charged
+}
+
+// Nobody has been paid out more than was received from them, plus what they paid directly.
+pub spec fn CashBook.has_overpaid_nobody(self, parts: Parts) -> Bool {
+  opaque
+  every name: Name {
+    @tab(name).paid_out <= @tab(name).received + @paid_directly(parts, name)
+  }
+}
+
+// Its refunds, fees and bills are in the accounts too, and everyone who has paid in has an account.
+pub spec fn CashBook.agrees_with(self, parts: Parts, households: Households) -> Bool {
+  opaque
+  every name: Name {
+    @tab(name).refunded == total_refunded(parts, name)
+      and @tab(name).charged <= total_paid(parts, name)
+      and (households.has(name) or @tab(name).received == 0)
+  }
+}
+
 pub spec fn CashBook.is_blank(self) -> Bool {
+  opaque
   @cash == 0 and @owed_to_suppliers == 0 and every name: Name { @tab(name) == Tab {} }
 }
 

@@ -39,6 +39,8 @@ pub type Network {
   claim @spellings.are_those_of(@households)
   // No household has a second account under another spelling.
   claim not has_look_alikes(@households)
+  claim @cash_book.agrees_with(@parts, @households)
+  claim @cash_book.has_overpaid_nobody(@parts)
 
 // `upstream` is the next part toward the outside line, and none for the part that meets it.
 pub data NewPart { name: Name, upstream: Name? = none, purchase: Purchase }
@@ -452,6 +454,12 @@ pub fn Network.pay_out(edit self, date: Date, to: Amounts) fails Problem {
 
   @check_date(date)
   @check_listed(to)
+
+  // A balance is at most what was put in, since no account shows more refunded than paid.
+  prove every name: Name { @refunded_to(name) <= @paid_by(name) } by {
+    parts.refunds_are_covered(@parts, name)
+  }
+
   @cash_book.pay_out(to)
   @today = date
 }
@@ -506,6 +514,11 @@ pub fn Network.cash_in_hand(self) -> Yen { @cash_book.cash }
 pub fn Network.owed_to_suppliers(self) -> Yen { @cash_book.owed_to_suppliers }
 
 pub fn Network.balances(self) -> Balances {
+  claim result.cash_in_hand + result.owed_by_households
+    == result.owed_to_households + result.owed_to_suppliers
+  claim result.cash_in_hand == @cash_book.cash
+    and result.owed_to_suppliers == @cash_book.owed_to_suppliers
+
   var by_household = Map<Name, Int>()
   for household in @households.keys() {
     balance = @balance_of(household)

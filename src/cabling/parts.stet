@@ -253,6 +253,12 @@ pub spec fn total_refunded(parts: Parts, household: Name) -> Int {
   parts.values().sum(part => part.refunded_to(household))
 }
 
+pub proof fn refunds_are_covered(parts: Parts, household: Name) {
+  claim 0 <= total_refunded(parts, household) <= total_paid(parts, household)
+
+  sum_le(parts.values(), part => part.refunded_to(household), part => part.paid_by(household))
+}
+
 proof fn admitting_adds_user(
   parts: Parts,
   earlier: Parts,
