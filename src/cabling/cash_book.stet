@@ -130,6 +130,8 @@ pub spec fn balance_in(tab: Tab) -> Int { tab.refunded + tab.received - tab.char
 
 spec fn total_balance(tabs: Tabs) -> Int { tabs.values().sum(tab => balance_in(tab)) }
 
+pub spec fn CashBook.total_debt(self) -> Int { -@tabs.values().sum(tab => min(balance_in(tab), 0)) }
+
 // What the household's account shows as paid, but for its fees and bills.
 pub spec fn CashBook.paid_directly(self, parts: Parts, household: Name) -> Int {
   total_paid(parts, household) - @tab(household).charged

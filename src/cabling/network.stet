@@ -1,7 +1,7 @@
 // The books of a resident-funded network. Make one with `Network.found`, and then enter what
 // happens to it in date order. An entry that's refused fails with a Problem, and changes nothing.
 import time { Date }
-import ./cash_book { CashBook }
+import ./cash_book { CashBook, balance_in }
 import ./households {
   Connection, Households, are_on_tree, are_plugged_in, can_plug_in, has_same_plugs, open_accounts,
   plug_in, plug_of, relies_on,
@@ -507,7 +507,11 @@ pub fn Network.account(self, household: Name) -> Account {
 }
 
 // What the treasurer owes the household. Below zero, the household owes.
-pub fn Network.balance_of(self, household: Name) -> Int { @cash_book.tab(household).balance() }
+pub fn Network.balance_of(self, household: Name) -> Int {
+  claim result == @balance(household)
+
+  @cash_book.tab(household).balance()
+}
 
 pub fn Network.cash_in_hand(self) -> Yen { @cash_book.cash }
 
@@ -516,11 +520,29 @@ pub fn Network.owed_to_suppliers(self) -> Yen { @cash_book.owed_to_suppliers }
 pub fn Network.balances(self) -> Balances {
   claim result.cash_in_hand + result.owed_by_households
     == result.owed_to_households + result.owed_to_suppliers
+  claim result.owed_by_households == @cash_book.total_debt()
   claim result.cash_in_hand == @cash_book.cash
     and result.owed_to_suppliers == @cash_book.owed_to_suppliers
 
+  claim every name: Name {
+    if result.by_household.get(name) is some(listed) {
+      listed == @balance(name) and listed != 0
+    } else {
+      @balance(name) == 0
+    }
+  }
+
+  prove every name: Name { @households.has(name) or @balance(name) == 0 } by {
+    parts.refunds_are_covered(@parts, name)
+  }
+
   var by_household = Map<Name, Int>()
-  for household in @households.keys() {
+  for done, household in @households.keys() {
+    invariant every name, listed in by_household { listed == @balance(name) and listed != 0 }
+    invariant every name in @households.keys()[..done] {
+      by_household.has(name) or @balance(name) == 0
+    }
+
     balance = @balance_of(household)
     if balance != 0 { by_household[household] = balance }
   }
@@ -537,6 +559,17 @@ pub fn Network.balances(self) -> Balances {
 // Proposes what to pass to `pay_out`, unless it's empty. The cash that suppliers are owed is set
 // aside, and a connected household that's owed less than the minimum has to wait.
 pub fn Network.proposed_payout(self, minimum: Yen = 0) -> Amounts {
+  spec spare = @cash_book.cash - @cash_book.owed_to_suppliers
+  claim result.is_empty() or (@can_pay_out(result) and result.values().sum() <= spare)
+  claim every name, amount in result { amount == @balance(name) and @is_due(name, minimum) }
+
+  // Nobody is passed over whom the cash that's left would cover.
+  claim every name, _ in @households {
+    if @is_due(name, minimum) {
+      result.has(name) or result.values().sum() + @balance(name) > spare
+    }
+  }
+
   creditors = @households.keys()
     .filter(household => @balance_of(household) > 0)
     .map(household => Creditor {
@@ -546,6 +579,13 @@ pub fn Network.proposed_payout(self, minimum: Yen = 0) -> Amounts {
     })
 
   propose(creditors, @cash_in_hand() - @owed_to_suppliers(), minimum)
+}
+
+pub spec fn Network.balance(self, household: Name) -> Int { balance_in(@cash_book.tab(household)) }
+
+// The household is owed something, and at least the minimum if it's connected.
+pub spec fn Network.is_due(self, household: Name, minimum: Int) -> Bool {
+  @balance(household) > 0 and (@balance(household) >= minimum or @plugged_into(household) is none)
 }
 
 pub spec fn Network.is_account(self, account: Account) -> Bool {
