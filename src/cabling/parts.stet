@@ -255,8 +255,6 @@ pub spec fn total_refunded(parts: Parts, household: Name) -> Int {
 
 pub proof fn refunds_are_covered(parts: Parts, household: Name) {
   claim 0 <= total_refunded(parts, household) <= total_paid(parts, household)
-
-  sum_le(parts.values(), part => part.refunded_to(household), part => part.paid_by(household))
 }
 
 proof fn admitting_adds_user(
