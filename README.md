@@ -1,7 +1,8 @@
 # Latecomers to Shared Cabling
 
 A library that charges households joining a resident-funded network for the equipment they share,
-and refunds the neighbors who paid for it. It comes with a small command.
+and refunds the neighbors who paid for it. It also keeps the treasurer's cash book, and comes with a
+small command.
 
 When a household joins, each cable and switch on its path to the outside line is valued as of that
 day, and divided equally among its users. The newcomer pays their share of each, and all of that
@@ -13,8 +14,8 @@ household that leaves.
     stet build
     tmp/main examples/sakura-heights.json
 
-That file is the history of a building with twelve founders, and shows every event but a move. The
-command prints who pays what at each event, and then everyone's account
+That file is the history of a building with twelve founders, with no move and no cash recorded. The
+command prints a statement of who pays what at each event, and then everyone's account
 (examples/sakura-heights.txt):
 
     2024-04-10  205 joins at switch-2 for ¥13,014
@@ -41,6 +42,9 @@ command prints who pays what at each event, and then everyone's account
 | `leave` | `household` |
 | `replace` | `part`, `cost`, `life_years` |
 | `install` | `part`, `upstream`, `cost`, `life_years`, for a new branch of the tree |
+| `receive` | `from`, the yen received from each household |
+| `pay_out` | `to`, the yen paid to each household |
+| `pay_supplier` | `amount` |
 
 A part's users pay its cost equally. To say otherwise, put `"paid_by": {"101": 5000, "102": 3000}`
 beside the `cost`. A part that nobody uses yet needs that, unless it's free.
@@ -62,12 +66,88 @@ up exactly as typed, and are never merged. The rule doesn't apply to the names o
 Give `-` as the file to read standard input. The exit code is 1 for a mistake in the history, 2 for
 a wrong command line or a file that can't be read, and 3 if the output couldn't be written.
 
+## The treasurer's cash book
+
+All fees and refunds pass through the treasurer. A household's *balance* starts at ¥0. It rises with
+its refunds and with money received from it, and falls with its fees, its bills and money paid out
+to it. Below ¥0, it owes.
+
+**The founding, and any purchase with `paid_by`, count as paid directly,** and change no balance, so
+don't record that money as received. That covers every installation that costs anything. A
+replacement without `paid_by` *bills* its users their shares, and the treasurer owes suppliers its
+cost.
+
+| Option | What it does |
+|-|-|
+| `--balances` | Prints each balance that isn't ¥0, a proposed payout and the totals, in place of the statement |
+| `--minimum YEN` | With `--balances`, proposes nothing for a connected household that's owed less |
+| `--household NAME` | Prints one door's notice in place of the statement: each entry that changed its balance |
+| `--on DATE` | Makes either report as of the end of that day, and not of the last entry |
+
+The whole history has to be accepted, even with `--on`. The exit code is 2 for both reports at once,
+an option without its report, a date before the founding, or a name that isn't in the books by then.
+
+### From a join to its payout
+
+Start with a copy of the example, history.json, that has only its first event, in which 305 joins.
+
+1. Print the newcomer's notice, with `tmp/main history.json --household 305`:
+
+       On 2023-04-01, 305 owes ¥21,704
+
+         Date        Entry                    Amount   Balance
+         2023-04-01  305 joins at switch-3  -¥21,704  -¥21,704
+
+2. When it pays, add this event. If it pays too little or too much, the difference stays in its
+   balance.
+
+       {"date": "2023-04-10", "event": "receive", "from": {"305": 21704}}
+
+3. Ask who to pay, with `tmp/main history.json --balances --minimum 2000`. Some rows are left out
+   here:
+
+       Balances on 2023-04-10
+
+         Household  Owes  Is owed  Pay now
+         101          ¥0     ¥369       ¥0
+         201          ¥0   ¥1,159       ¥0
+         301          ¥0   ¥3,899   ¥3,899
+         302          ¥0   ¥3,897   ¥3,897
+         303          ¥0   ¥3,896   ¥3,896
+         304          ¥0   ¥3,897   ¥3,897
+
+         Total                Amount
+         Cash in hand        ¥21,704
+         Owed by households       ¥0
+         Owed to households  ¥21,704
+         Owed to suppliers        ¥0
+         Pay now             ¥15,589
+
+   `Pay now` first sets aside the cash that suppliers are owed. It then takes the largest balance
+   first, and pays each in full if the remaining cash covers it. A household that isn't connected
+   has no minimum, as it has no later bill to net against.
+
+4. The proposal records nothing. Hand over the money, and add what you really paid:
+
+       {"date": "2023-04-30", "event": "pay_out",
+        "to": {"301": 3899, "302": 3897, "303": 3896, "304": 3897}}
+
+   It's refused if anyone would get more than their balance, or the total is more than the cash in
+   hand. The other ¥6,115 stays in hand, until those balances grow or a bill is netted against them.
+
+After a replacement that was billed, collect with `receive` in the same way, and then record the
+supplier's payment with `pay_supplier`.
+
 ## The library
 
 Callers import cabling.stet, whose `Network` has `found`, `join`, `move`, `leave`, `replace`,
-`install` and `accounts`. The code is in src/cabling/, and uses no files, clock or network. In a
-project of your own, run `stet add THIS_FOLDER sakura/cabling`, with any scope in place of `sakura`,
-and write `import sakura/cabling`. This is examples/demo.stet:
+`install` and `accounts`. For the cash book it has `receive`, `pay_out`, `pay_supplier`,
+`balance_of`, `balances` and `proposed_payout`. For one household's notice, make a `Notice`, call
+its `follow` after every entry, and read its `lines`.
+
+The code is in src/cabling/, and uses no files, clock or network. In a project of your own, run
+`stet add THIS_FOLDER sakura/cabling`, with any scope in place of `sakura`, and write
+`import sakura/cabling`. This is examples/demo.stet:
 
 ```stet
 import cabling { Connection, Network, NewPart, Purchase }
@@ -144,17 +224,38 @@ its portion of the value that's lost.
   isn't covered, its life or its money can't be counted, or it would put two names that look alike
   in the books. Then it changes nothing.
 
+**The cash book**
+- Cash in hand is never negative. With what households owe, it always equals what households and
+  suppliers are owed.
+- Nobody is ever paid out more than the money received from them, plus what they paid directly.
+- The cash and every balance begin at ¥0. A join or a move changes balances by just its fee and its
+  refunds. A replacement without `paid_by` bills just the shares that it returns, and adds its cost
+  to what suppliers are owed. Other purchases, and departures, leave the cash book alone.
+- A receipt, a payout or a payment to suppliers changes the cash, the balances and what suppliers
+  are owed by just its amounts, and changes no stake, account or connection.
+- Each is refused exactly when it's out of date order, has an empty list or an amount below ¥1,
+  names someone who isn't in the books, receives more than can be counted, pays anyone more than
+  they're owed, or pays more than the cash in hand. Then it changes nothing.
+- `balances` lists just the balances that aren't ¥0.
+- A proposal that isn't empty would be accepted, and leaves the cash that suppliers are owed. It
+  pays whole balances, and none below the minimum to a connected household. Anyone else who's owed
+  money is passed over only if the cash that's left over wouldn't cover them. Who comes first is
+  only tested.
+- A notice's running balances are the sums of its amounts, none of which is ¥0, and the last is the
+  household's balance when the notice last followed the books. Its dates and words are only tested.
+
 The rest is only tested:
 
 - A slow model, run on generated trees and histories, checks just how a refund is divided within
-  those limits, who gets each odd yen, and the order of the accounts and of a move's charges.
-  Examples check which problem a refusal names.
+  those limits, who gets each odd yen, who comes first in a proposal, and the order of the accounts,
+  the balances and a move's charges. Examples check which problem a refusal names.
 - Examples and generated histories check which names look alike, and which don't.
 - Generated histories check the limit in NOTES.md on how far the odd yen set two neighbors apart,
   and an example reaches it.
 - The proofs stop at the library. Examples check that the command reads the file, passes it on and
-  prints the statement, and test/large.py checks the rules, values and numbers of users on the
-  statement of a 40-floor building with 1,500 events.
+  prints the statement and the reports, with and without `--on`. test/large.py checks the rules,
+  values and numbers of users on the statement of a 40-floor building with 1,800 events, and that
+  both reports agree with it.
 - test/package.sh adds the library to an empty project, and runs the demo and the command there.
 
 That the library doesn't panic isn't proved: its indexes, sums and preconditions are checked at run
