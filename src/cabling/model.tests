@@ -52,6 +52,7 @@ data Model {
   accounts: Map<Who, ModelAccount> = Map(),
   today: Date,
   cash: Int = 0,
+  received: Int = 0,
   owed_to_suppliers: Int = 0,
 }
 
@@ -107,6 +108,17 @@ fn Model.seat(edit self, who: Who, part: Int) -> Int {
   if @parts[part].stakes.find_where(stake => stake.who == who) is some(at) { return at }
   @parts[part].stakes.push(Stake { who, yen: 0 })
   @parts[part].stakes.size - 1
+}
+
+// Whether all the money ever paid could still be counted with these amounts.
+fn Model.has_room(self, amounts: [Int]) -> Bool {
+  var total = i128(@received + @accounts.values().sum(account => account.paid))
+  for amount in amounts { total += amount }
+  total <= Int.max_value()
+}
+
+fn Model.has_room_for_fee(self, who: Who, at: Int) -> Bool {
+  @has_room(@path(at).filter(part => not @is_user(who, part)).map(part => @value(part)))
 }
 
 fn Model.lacks_payers(self, part: Int, order: Order) -> Bool {
@@ -182,11 +194,12 @@ fn Model.charge(edit self, who: Who, part: Int, edit refunds: Map<Text, Int>) ->
 
 fn Model.balance(self, who: Who) -> Int { @accounts.get(who)?.balance else 0 }
 
+// No caller can pass more than an Int holds.
 fn Model.yen(self, sum: Sum, due: Int) -> Int {
   match sum {
     :any_yen(yen) => yen
-    :due(off) => max(due.abs() + off, 0)
-    :all_cash(off) => max(@cash + off, 0)
+    :due(off) => max(due.abs().saturating_add(off), 0)
+    :all_cash(off) => max(@cash.saturating_add(off), 0)
   }
 }
 
@@ -307,6 +320,11 @@ fn take_step(edit network: Network, edit model: Model, step: Step) {
         return
       }
 
+      if not model.has_room_for_fee(who, at) {
+        expect network.join(date, who.name, "{at}") fails :too_much_money
+        return
+      }
+
       expect_same_settlement(network.join(date, who.name, "{at}"), edit model, who, at)
     }
     :move(who, pick) => {
@@ -315,6 +333,8 @@ fn take_step(edit network: Network, edit model: Model, step: Step) {
         expect network.move(date, who.name, "{to}") fails :not_connected(_)
       } else if model.plugs[who] == to {
         expect network.move(date, who.name, "{to}") fails :already_there(_, _)
+      } else if not model.has_room_for_fee(who, to) {
+        expect network.move(date, who.name, "{to}") fails :too_much_money
       } else {
         expect_same_settlement(network.move(date, who.name, "{to}"), edit model, who, to)
       }
@@ -331,6 +351,11 @@ fn take_step(edit network: Network, edit model: Model, step: Step) {
         return
       }
 
+      if not model.has_room([order.bill.cost()]) {
+        expect network.replace(date, "{part}", order.purchase()) fails :too_much_money
+        return
+      }
+
       expect plain(network.replace(date, "{part}", order.purchase()))
         == model.buy(part, order, is_billed: order.bill is :split(_))
     }
@@ -340,6 +365,11 @@ fn take_step(edit network: Network, edit model: Model, step: Step) {
       new_part = NewPart { name: "{part}", upstream: "{upstream}", purchase: order.purchase() }
       if model.lacks_payers(part, order) {
         expect network.install(date, new_part) fails :nobody_to_pay(_)
+        return
+      }
+
+      if not model.has_room([order.bill.cost()]) {
+        expect network.install(date, new_part) fails :too_much_money
         return
       }
 
@@ -363,7 +393,13 @@ fn take_cash_step(edit network: Network, edit model: Model, step: CashStep) {
         return
       }
 
+      if not model.has_room(from.values()) {
+        expect network.receive(date, by_name(from)) fails :too_much_money
+        return
+      }
+
       network.receive(date, by_name(from))
+      model.received += from.values().sum()
       for who, yen in from { model.hand_over(who, yen) }
     }
     :pay_out(sums) => {
@@ -445,6 +481,13 @@ test "every fee, refund and payment matches the model" (bills: [Bill; 3], steps:
 
 test "so they do for any tree and founders" (founding: Founding, steps: List<Step>) {
   compare_history(founding, steps)
+}
+
+test "so they do when receipts have doubled the cash up to the limit" (steps: List<Step>) {
+  doubling = List.filled(64, CashStep.receive(Map.of_pairs([(:b, :all_cash(1))])))
+  var all: List<Step> = [:replace(0, Order { bill: :split(each(0, 1)), life: 1 }), :cash(doubling)]
+  all.extend(steps)
+  compare_history(small_building([:split(0), :split(0), :split(0)]), all)
 }
 
 test "after an equal founding, households that join on one day bear the same cost" (
