@@ -1,7 +1,7 @@
 # Notes
 
 ## Open questions
-None.
+- What should happen when an even share of a sale would give a household back more than it put in? The ticket on sales asks for even shares, but SPEC.md forbids that (rule 4), so the rule wins. It happens when a household joined worn-out equipment for free, when others paid for it, or when the price is very high. For now, that household's share stops at its sunk cost (see below), and the other users share the rest. If they can't take it all, the replacement is refused. The owner might prefer to exempt sales from rules 4 and 11, or to give the rest to earlier payers or a common fund.
 
 ## Rules that always hold
 1. A newcomer pays only for equipment on their own path to the outside line.
@@ -10,19 +10,24 @@ None.
 4. Nobody gets back more than they put in.
 5. Fully depreciated equipment costs nothing.
 6. An entry that's refused changes nobody's account or balance, nor the cash.
-7. A refund goes only to someone who holds a stake in a part on the newcomer's path.
+7. A refund from a fee goes only to someone who holds a stake in a part on the newcomer's path.
 8. The books never have two households whose names look alike, as README.md defines that.
 9. A move never charges or refunds anyone for a part that the mover was already using. For the parts that are new to it, a mover is a newcomer in all these rules, so its fee too equals the refunds it funds, in whole yen.
 10. Cash in hand is never negative. With what households owe, it always equals what households and suppliers are owed.
 11. Nobody is ever paid out more than they really put in: the money received from them, plus what they paid directly.
 12. Money that's received, paid out or paid to suppliers changes no stake, fee, refund or account, and a history without such entries prints a statement that says nothing of cash.
+13. The refunds from a sale add up to its price, in whole yen, and go only to the households that use the part that day.
+14. A sale changes no stake, and so no later joining or moving fee.
 
 ## Other rules
 - A household that leaves gets nothing that day, so those who stay are never billed for it. It keeps its stake in the parts that it paid for, and later newcomers buy that out.
 - A fee goes first to the users who carry more than an equal share. What's left goes to contributors who don't use the part, such as those who have left.
 - Equipment loses value in a straight line, by the day, to nothing on the anniversary that ends its useful life. There's no ¥1 book value, as there is in Japanese tax accounts.
 - The households that use a part that day pay for it, or for its replacement, equally, unless the committee says who paid how much. If the founders split the whole bill twelve ways, it has to say so for each part.
-- When a part is replaced early, its remaining value is written off, and nobody is refunded for it.
+- When a part is replaced early, its remaining value is written off, and nobody is refunded for it. If it's sold, the price goes to that day's users, whoever held the stakes, and is added to the cash in hand.
+- A household's *sunk cost* is its net cost over all the parts, less what its stakes are worth that day, each rounded up. Stakes are set aside because later newcomers may refund them in full. At a sale, the old equipment is written off first, and the new one is bought.
+- A sale's price is shared as evenly as it can be with no share above its household's sunk cost. The odd yen go to the earlier users that can take them.
+- A replacement with a sale is refused if the price is below ¥1, nobody uses the part, or the price is more than its users' sunk costs together.
 - A share is among the present users, so a departure can raise the next newcomer's fee, and a part's only user pays all that it's worth.
 - A household that leaves and joins again, even on the same day, is a newcomer to its whole path.
 - A move changes nobody's stake in a part that's on both paths. It leaves a part that's on the old path alone just as a departure does.
@@ -40,7 +45,7 @@ None.
 - Names can't be blank. A new family in an old flat needs a new name, or it inherits the old one's stakes.
 - `account` gives an empty account for a name that the books have never seen.
 - The tree only grows, at its ends. A part can't be moved or removed.
-- An entry is refused if all the money ever paid might then pass 2^63 − 1 yen. For a join, that counts the whole value of its path, and for a move, that of the new parts alone. Money received counts too, on top of the fee or bill that it pays. Money paid out or paid to suppliers doesn't.
+- An entry is refused if all the money ever paid might then pass 2^63 − 1 yen. For a join, that counts the whole value of its path, and for a move, that of the new parts alone. Money received counts too, on top of the fee or bill that it pays, and so does a sale's price. Money paid out or paid to suppliers doesn't.
 - The command refuses a field that it doesn't know, and prints no statement unless it accepts the whole history.
 - A household's balance rises with its refunds and with money received from it, and falls with its fees, its bills and money paid out to it. Only a replacement without `paid_by` bills anyone, or is owed to suppliers.
 - A debt stops nobody from joining, moving or leaving. It stays in the balance after a departure, and later refunds are netted against it.
@@ -48,7 +53,7 @@ None.
 - A payout is refused if anyone would get more than their balance, or the total is more than the cash in hand. It may use cash that suppliers are owed, since only the proposal sets that aside.
 - A payment to suppliers is refused if it's more than they're owed, or than the cash in hand. All suppliers share one total.
 - The proposal pays those who are owed in full or not at all, largest balance first, with a tie to the earlier account. A minimum applies only to households that are connected on the report's date.
-- A notice leaves out an entry that changed the balance by ¥0, such as a free join.
+- A notice leaves out an entry that changed the balance by ¥0, such as a free join, or a replacement whose bill equals the share of its sale.
 - `--on` may be later than the last entry, and the report then bears that date.
 - A mistake in the history gives exit code 1 even if the report's date or name is wrong too.
 - `balance_of` gives ¥0 for a name that the books have never seen.
