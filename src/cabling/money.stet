@@ -63,4 +63,23 @@ pub proof fn shares_follow_weights(shares: [Yen], weights: [Yen], amount: Int) {
   }
 }
 
+// Divides an amount as evenly as it can with no share above its limit. The odd yen go to the
+// earlier shares that have room for them.
+pub fn share_within(amount: Yen, limits: [Yen]) -> List<Yen> {
+  require amount <= limits.sum()
+
+  // Every share is filled to this level, or to its limit, and that leaves at most a yen for each.
+  level = limits.sum().partition_point(tried => total_at_level(limits, tried + 1) < amount)
+  var odd_yen = amount - total_at_level(limits, level), shares = List<Yen>()
+  for limit in limits {
+    extra = if limit > level and odd_yen > 0 { 1 } else { 0 }
+    shares.push(min(limit, level) + extra)
+    odd_yen -= extra
+  }
+
+  shares
+}
+
+fn total_at_level(limits: [Yen], level: Yen) -> Int { limits.sum(limit => min(limit, level)) }
+
 type WholeUnits = Decimal(0)
