@@ -226,6 +226,26 @@ pub fn Part.refunded_to(self, household: Name) -> Yen {
   holding_of(@holdings, household).refunded
 }
 
+// What the household has paid for the part, and can't get back from newcomers. It's below zero if
+// a sale has refunded it more than that.
+pub fn Part.sunk_cost(self, household: Name, date: Date) -> Int {
+  holding = holding_of(@holdings, household)
+  holding.paid - holding.refunded - @worth_of(holding.stake, date)
+}
+
+// The most that newcomers could still refund the household for this equipment.
+pub fn Part.refundable(self, household: Name, date: Date) -> Yen {
+  @worth_of(holding_of(@holdings, household).stake, date)
+}
+
+// This rounds up, since any stake may get an odd yen when the stakes are next written down. Writing
+// them down now would change those odd yen, and so a later fee.
+fn Part.worth_of(self, stake: Yen, date: Date) -> Yen {
+  if stake == 0 { return 0 }
+  stake.mul_div(@equipment.value_on(date), @equipment.value_on(@valued_on), :ceiling)
+    else panic("a stake is part of the value, which never rises")
+}
+
 // What a household has paid toward the present equipment, less what it has got back and its part
 // of the value that was lost up to `valued_on`.
 pub spec fn Part.stake_of(self, household: Name) -> Int { holding_of(@holdings, household).stake }

@@ -13,6 +13,9 @@ pub type Problem =
   | life_too_long(Name)
   | nobody_to_pay(Name)
   | payments_dont_add_up(Name)
+  | price_below_one_yen(part: Name)
+  | nobody_to_refund(part: Name)
+  | price_too_high(part: Name, most: Yen)
   | out_of_order(latest: Date)
   | too_much_money
   | nobody_listed
@@ -37,6 +40,11 @@ Problem is Shown {
       :life_too_long(part) => "the life of {part} would end after the year 9999"
       :nobody_to_pay(part) => "nobody uses {part}, so paid_by has to say who paid for it"
       :payments_dont_add_up(part) => "the payments for {part} don't add up to its cost"
+      :price_below_one_yen(part) => "the old {part} has to be sold for at least ¥1"
+      :nobody_to_refund(part) => "nobody uses {part}, so there's nobody to refund for its sale"
+      :price_too_high(part, most) =>
+        "the users of {part} could get back more than they put in, if it's sold for over "
+          + "¥{most.with_commas()}"
       :out_of_order(latest) => "it's dated before an earlier entry, of {latest}"
       :too_much_money => "the amounts add up to more yen than can be counted"
       :nobody_listed => "it lists no household"
