@@ -23,6 +23,7 @@ pub type Connection = households.Connection
 
 pub type Settlement = parts.Settlement
 pub type Charge = part.Charge
+pub type Replacement = network.Replacement
 pub type Account = network.Account
 pub type Balances = network.Balances
 pub type Notice = notice.Notice

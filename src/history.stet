@@ -120,7 +120,8 @@ fn enter(edit network: Network, event: Event) -> Entry {
     }
     :replace(replacement) => {
       Replace { date, part, cost, life_years, paid_by } = replacement
-      :replaced(replacement, network.replace(date, part, Purchase { cost, life_years, paid_by }))
+      purchase = Purchase { cost, life_years, paid_by }
+      :replaced(replacement, network.replace(date, part, purchase).payments)
     }
     :install(install) => {
       Install { date, part, upstream, cost, life_years, paid_by } = install

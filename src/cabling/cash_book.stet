@@ -54,6 +54,14 @@ pub fn CashBook.bill(edit self, shares: Amounts, cost: Yen) {
   @owed_to_suppliers += cost
 }
 
+// Enters the price of old equipment, which the treasurer gets at once, and the refunds it funds.
+pub fn CashBook.sell(edit self, price: Yen, refunds: Amounts) {
+  proved require price == refunds.values().sum()
+
+  post(edit @tabs, :refunded, refunds)
+  @cash += price
+}
+
 pub fn CashBook.receive(edit self, amounts: Amounts) {
   claim @has_received(old self, amounts)
 

@@ -356,7 +356,7 @@ fn take_step(edit network: Network, edit model: Model, step: Step) {
         return
       }
 
-      expect plain(network.replace(date, "{part}", order.purchase()))
+      expect plain(network.replace(date, "{part}", order.purchase()).payments)
         == model.buy(part, order, is_billed: order.bill is :split(_))
     }
     :install(pick, order) => {

@@ -16,6 +16,7 @@ import ./parts {
 import ./payout { Creditor, propose }
 import ./problem { Problem }
 import ./purchase { Purchase }
+import ./sale { share_price }
 import ./spellings { Spellings, has_look_alikes, look_alike }
 import ./tree { Tree }
 
@@ -44,6 +45,9 @@ pub type Network {
 
 // `upstream` is the next part toward the outside line, and none for the part that meets it.
 pub data NewPart { name: Name, upstream: Name? = none, purchase: Purchase }
+
+// Who pays for the new equipment, and who gets the price of the old. No refund is ¥0.
+pub data Replacement { payments: Amounts, refunds: Amounts }
 
 pub data Account { household: Name, is_connected: Bool, paid: Yen, refunded: Yen }
 
@@ -320,25 +324,31 @@ pub fn Network.move(edit self, date: Date, household: Name, to: Name) -> Settlem
   settlement
 }
 
-// Replaces a part's equipment, and returns who pays what. The old equipment is written off.
+// Replaces a part's equipment. The old equipment is written off, and if it was sold, the treasurer
+// gets the price and the users are refunded it.
 // Without `paid_by`, the users are billed their shares, and the treasurer owes suppliers the cost.
-pub fn Network.replace(edit self, date: Date, name: Name, purchase: Purchase) -> Amounts
-    fails Problem {
+pub fn Network.replace(
+  edit self,
+  date: Date,
+  name: Name,
+  purchase: Purchase,
+  sold_for: Yen? = none,
+) -> Replacement fails Problem {
   claim if fails { identical(self, old self) }
   claim succeeds
     == ((old @parts).get(name) is some(part)
       and (old self).can_buy(purchase, date, part.user_count()))
   claim if succeeds { @turnover == old @turnover + purchase.cost }
-  claim if succeeds { result.values().sum() == purchase.cost }
+  claim if succeeds { result.payments.values().sum() == purchase.cost }
   claim if succeeds { @has_bought(name, purchase, date) and @today == date }
-  claim if succeeds { @parts[name].is_owned_by(result) }
+  claim if succeeds { @parts[name].is_owned_by(result.payments) }
   claim identical(@tree, old @tree)
   claim @differs_only_in(old self, [name])
   claim has_same_plugs(@households, old @households)
-  claim if succeeds { @has_recorded(old self, result) }
+  claim if succeeds { @has_recorded(old self, result.payments) }
   claim if succeeds { @has_added_names(old self, purchase.listed_payers()) }
   claim if succeeds and purchase.paid_by is none {
-    @cash_book.has_billed(old @cash_book, result, purchase.cost)
+    @cash_book.has_billed(old @cash_book, result.payments, purchase.cost)
   } else {
     identical(@cash_book, old @cash_book)
   }
@@ -349,6 +359,9 @@ pub fn Network.replace(edit self, date: Date, name: Name, purchase: Purchase) ->
   payments = purchase.payments(name, users)
   check_room(@turnover, purchase.cost)
   @spellings.check(purchase.listed_payers())
+  price = sold_for else 0
+  check_room(@turnover + purchase.cost, price)
+  refunds = if sold_for is none { Amounts() } else { share_price(@parts, name, price, date) }
 
   prove every user in users { @households.has(user) }
   prove every payer, _ in payments {
@@ -357,15 +370,16 @@ pub fn Network.replace(edit self, date: Date, name: Name, purchase: Purchase) ->
 
   prove every payer in purchase.listed_payers() { payments.has(payer) }
 
-  renew(edit @parts, name, equipment, payments)
+  renew(edit @parts, name, equipment, payments, refunds)
   prove is_bought(@parts[name], purchase, date)
 
   open_accounts(edit @households, payments)
   @spellings.add(purchase.listed_payers())
   if purchase.paid_by is none { @cash_book.bill(payments, equipment.cost) }
-  @turnover += equipment.cost
+  @cash_book.sell(price, refunds)
+  @turnover += equipment.cost + price
   @today = date
-  payments
+  Replacement { payments, refunds }
 }
 
 // Extends the tree by one part, and returns who pays what. It has no users yet, so unless it's

@@ -160,7 +160,7 @@ test "a replacement is paid for by the part's users, and starts a new life" {
   var network = building()
   date = day("2023-06-01")
   network.leave(date, "b")
-  expect network.replace(date, "router", Purchase { cost: 60_001, life_years: 5 })
+  expect network.replace(date, "router", Purchase { cost: 60_001, life_years: 5 }).payments
     == amounts([("a", 30_001), ("c", 30_000)])
   expect network.join(date, "d", "router").refunds == amounts([("a", 10_000), ("c", 10_000)])
 }

@@ -13,10 +13,9 @@ pub type Part {
 
 type Holdings = Map<Name, Holding>
 
-// `paid` and `refunded` are totals since the network began, so they outlast a replacement.
+// `paid` and `refunded` are totals since the network began, so they outlast a replacement. A sale
+// can refund more than was paid for this one part.
 type Holding { is_user: Bool = false, stake: Yen = 0, paid: Yen = 0, refunded: Yen = 0 }
-  // A refund comes out of a stake, and a stake is only ever money that was put in.
-  claim @refunded + @stake <= @paid
 
 // What a newcomer pays for one part. `users` counts them too.
 pub data Charge { value: Yen, users: Size, fee: Yen, refunds: Amounts }
@@ -110,21 +109,25 @@ pub fn Part.new(equipment: Equipment, users: [Name], payments: Amounts) -> Part 
   Part { equipment, valued_on: equipment.installed, holdings }
 }
 
-// The stakes in the old equipment are written off.
-pub fn Part.replace(edit self, equipment: Equipment, payments: Amounts) {
+// The stakes in the old equipment are written off. `refunds` are from its sale.
+pub fn Part.replace(edit self, equipment: Equipment, payments: Amounts, refunds: Amounts) {
   proved require payments.values().sum() == equipment.cost
   claim @equipment == equipment and @valued_on == equipment.installed
   claim every name: Name {
     @paid_by(name) == (old self).paid_by(name) + amount_for(payments, name)
   }
 
-  claim every name: Name { @refunded_to(name) == (old self).refunded_to(name) }
+  claim every name: Name {
+    @refunded_to(name) == (old self).refunded_to(name) + amount_for(refunds, name)
+  }
+
   claim @is_owned_by(payments)
   claim @user_count() == (old self).user_count()
   claim every name: Name { @is_used_by(name) == (old self).is_used_by(name) }
 
   write_down(edit @holdings, 0)
   fund(edit @holdings, payments)
+  for household, refund in refunds { @holdings[household].refunded += refund }
   @valued_on = equipment.installed
   @equipment = equipment
 }
@@ -220,11 +223,7 @@ pub proof fn count_users_among(part: Part, names: [Name]) {
 
 pub fn Part.paid_by(self, household: Name) -> Yen { holding_of(@holdings, household).paid }
 
-pub fn Part.refunded_to(self, household: Name) -> Yen {
-  claim result <= @paid_by(household)
-
-  holding_of(@holdings, household).refunded
-}
+pub fn Part.refunded_to(self, household: Name) -> Yen { holding_of(@holdings, household).refunded }
 
 // What the household has paid for the part, and can't get back from newcomers. It's below zero if
 // a sale has refunded it more than that.

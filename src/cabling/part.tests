@@ -41,7 +41,7 @@ test "a worn-out part is free" {
 test "only those who paid for a replacement are refunded for it" {
   var part = shared_switch()
   part.release("a")
-  part.replace(bought(9000, "2021-06-01", 5), amounts([("b", 9000)]))
+  part.replace(bought(9000, "2021-06-01", 5), amounts([("b", 9000)]), amounts([]))
   expect part.admit("c", day("2021-06-01")).refunds == amounts([("b", 4500)])
   expect part.paid_by("b") == 27_250
 }
@@ -57,7 +57,7 @@ test "a household pays in full once its stake has been bought out" {
 test "a household pays in full once its stake has been written off" {
   var part = shared_switch()
   part.release("a")
-  part.replace(bought(9000, "2021-06-01", 5), amounts([("b", 9000)]))
+  part.replace(bought(9000, "2021-06-01", 5), amounts([("b", 9000)]), amounts([]))
   expect part.admit("a", day("2021-06-01")).fee == 4500
 }
 

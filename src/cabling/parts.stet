@@ -151,17 +151,23 @@ pub fn release(edit parts: Parts, path: [Name], user: Name) {
 }
 
 // This is a function of its own to keep the proof of `Network.replace` short.
-pub fn renew(edit parts: Parts, name: Name, equipment: Equipment, payments: Amounts) {
+pub fn renew(
+  edit parts: Parts,
+  name: Name,
+  equipment: Equipment,
+  payments: Amounts,
+  refunds: Amounts,
+) {
   proved require payments.values().sum() == equipment.cost
   claim every other: Name {
     total_paid(parts, other) == total_paid(old parts, other) + amount_for(payments, other)
   }
 
   claim every other: Name {
-    total_refunded(parts, other) == total_refunded(old parts, other)
+    total_refunded(parts, other) == total_refunded(old parts, other) + amount_for(refunds, other)
   }
 
-  parts[name].replace(equipment, payments)
+  parts[name].replace(equipment, payments, refunds)
 }
 
 // What the household has paid and been refunded, over all the parts.
