@@ -1,6 +1,7 @@
 // The committee's file, and how it's entered in the library's books.
 import cabling {
-  Amounts, Connection, Name, Network, NewPart, Problem, Purchase, Settlement, Years, Yen,
+  Amounts, Connection, Name, Network, NewPart, Problem, Purchase, Replacement, Settlement, Years,
+  Yen,
 }
 import json { Json }
 import time { Date }
@@ -30,7 +31,15 @@ pub Event is Json { tag = :member("event") }
 pub data Join { date: Date, household: Name, at: Name }
 pub data Move { date: Date, household: Name, to: Name }
 pub data Leave { date: Date, household: Name }
-pub data Replace { date: Date, part: Name, cost: Yen, life_years: Years, paid_by: Amounts? }
+
+pub data Replace {
+  date: Date,
+  part: Name,
+  cost: Yen,
+  life_years: Years,
+  paid_by: Amounts?,
+  sold_for: Yen?,
+}
 
 pub data Install {
   date: Date,
@@ -66,7 +75,7 @@ pub type Entry =
   | joined(Join, Settlement)
   | moved(Move, Settlement)
   | left(Leave)
-  | replaced(Replace, Amounts)
+  | replaced(Replace, Replacement)
   | installed(Install, Amounts)
   | received(Date, Amounts)
   | paid_out(Date, Amounts)
@@ -119,9 +128,9 @@ fn enter(edit network: Network, event: Event) -> Entry {
       :left(leave)
     }
     :replace(replacement) => {
-      Replace { date, part, cost, life_years, paid_by } = replacement
+      Replace { date, part, cost, life_years, paid_by, sold_for } = replacement
       purchase = Purchase { cost, life_years, paid_by }
-      :replaced(replacement, network.replace(date, part, purchase).payments)
+      :replaced(replacement, network.replace(date, part, purchase, sold_for))
     }
     :install(install) => {
       Install { date, part, upstream, cost, life_years, paid_by } = install

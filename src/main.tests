@@ -406,3 +406,140 @@ test "a name can't forge a line in a notice" with scenarios {
     expect output.contains("forged joins") and not output.contains("\nforged")
   })
 }
+
+fn sold_router(price: Str) -> Text { new_router(`"cost": 20000, "sold_for": ` + price) }
+
+test "a sale is printed just after its replacement" with scenarios {
+  with_tool(() => {
+    expect run_command("-", input: after_d_joins([sold_router("8000")])).stdout.ends_with("""
+      2021-05-01  router is replaced for ¥20,000
+
+        Paid by  Amount
+        a        ¥5,000
+        b        ¥5,000
+        c        ¥5,000
+        d        ¥5,000
+
+      2021-05-01  The old router is sold for ¥8,000
+
+        Refund to  Amount
+        a          ¥2,000
+        b          ¥2,000
+        c          ¥2,000
+        d          ¥2,000
+
+      Accounts
+
+        Household     Paid  Refunded  Net cost  Connected
+        a          ¥21,500    ¥6,500   ¥15,000        yes
+        b          ¥21,500    ¥6,500   ¥15,000        yes
+        c          ¥26,000    ¥5,000   ¥21,000        yes
+        d          ¥17,000    ¥2,000   ¥15,000        yes
+
+      """)
+  })
+}
+
+test "a sale's table leaves out a share of ¥0" with scenarios {
+  with_tool(() => {
+    expect run_command("-", input: after_d_joins([sold_router("1")])).stdout.contains("""
+      2021-05-01  The old router is sold for ¥1
+
+        Refund to  Amount
+        a              ¥1
+
+      Accounts
+      """)
+  })
+}
+
+test "a sale is in the balances, and shares its replacement's row in a notice" with scenarios {
+  with_tool(() => {
+    history = after_d_joins([sold_router("8000")])
+    expect balances_of(history)
+      == ["a ¥0 ¥1,500 ¥0", "b ¥0 ¥1,500 ¥0", "d ¥15,000 ¥0 ¥0", "¥8,000 ¥15,000 ¥3,000 ¥20,000 ¥0"]
+    expect notice_of(history, "c") == """
+      On 2021-05-01, c owes nothing
+
+        Date        Entry                                      Amount  Balance
+        2021-04-01  d joins at east                            ¥3,000   ¥3,000
+        2021-05-01  router is replaced, and the old one sold  -¥3,000       ¥0
+
+      """
+  })
+}
+
+test "the treasurer gets the price even if the new equipment was paid directly" with scenarios {
+  with_tool(() => {
+    history =
+      after_d_joins([new_router(`"cost": 20000, "paid_by": {"a": 20000}, "sold_for": 8000`)])
+    expect balances_of(history) == [
+      "a ¥0 ¥6,500 ¥6,500",
+      "b ¥0 ¥6,500 ¥0",
+      "c ¥0 ¥5,000 ¥0",
+      "d ¥10,000 ¥0 ¥0",
+      "¥8,000 ¥10,000 ¥18,000 ¥0 ¥6,500",
+    ]
+    expect notice_of(history, "c")
+      .ends_with("  2021-05-01  router is replaced, and the old one sold  ¥2,000   ¥5,000\n")
+  })
+}
+
+test "equipment is sold after its life has ended, for that day's users alone" with scenarios {
+  with_tool(() => {
+    sale = `"part": "east", "cost": 6000, "life_years": 10, "sold_for": 1001`
+    history =
+      after_d_joins([event("leave", `"household": "b"`), event("replace", sale, "2031-06-01")])
+    expect run_command("-", input: history).stdout.contains("""
+        Paid by  Amount
+        a        ¥3,000
+        d        ¥3,000
+
+      2031-06-01  The old east is sold for ¥1,001
+
+        Refund to  Amount
+        a            ¥501
+        d            ¥500
+
+      Accounts
+      """)
+    expect balances_of(history)[4] == "¥1,001 ¥14,500 ¥9,501 ¥6,000 ¥0"
+  })
+}
+
+test "a price that can't be entered is pointed out" with scenarios {
+  with_tool(() => {
+    (price, message) = each(
+      ("0", "events[1]: the old router has to be sold for at least ¥1"),
+      ("-1", `"events[1].sold_for": must be at least 0`),
+      ("9223372036854775807", "events[1]: the amounts add up to more yen than can be counted"),
+      (
+        "80000",
+        "events[1]: the users of router could get back more than they put in, if it's sold for "
+          + "over ¥36,146",
+      ),
+    )
+    expect run_command("-", input: after_d_joins([sold_router(price)])) == refusal(message)
+  })
+}
+
+test "a part that nobody uses can be replaced, but not sold" with scenarios {
+  with_tool(() => {
+    sale = `"part": "west", "cost": 5000, "life_years": 10, "paid_by": {"a": 5000}, "sold_for": 500`
+    history = after_d_joins([event("leave", `"household": "c"`), event("replace", sale)])
+    expect run_command("-", input: history)
+      == refusal("events[2]: nobody uses west, so there's nobody to refund for its sale")
+    expect run_command("-", input: history.replace(`, "sold_for": 500`, "")).exit_code == 0
+  })
+}
+
+test "an installation or a founding part can't have sold_for" with scenarios {
+  with_tool(() => {
+    (cost, place) = each(
+      (`"cost": 8000`, `"events[3]": line 21: the name at column 20`),
+      (`"cost": 96000`, `"parts[0]": line 4: the name at column 39`),
+    )
+    expect run_command("-", input: example.replace(cost, cost + `, "sold_for": 500`))
+      == refusal("{place} isn't allowed here")
+  })
+}

@@ -65,6 +65,8 @@ fn caption(entry: Entry) -> Text {
   match entry {
     :joined(join, _) => "{join.household} joins at {join.at}"
     :moved(move, _) => "{move.household} moves to {move.to}"
+    :replaced(replacement, _) if replacement.sold_for is not none =>
+      "{replacement.part} is replaced, and the old one sold"
     :replaced(replacement, _) => "{replacement.part} is replaced"
     :received(_, _) => "Received"
     :paid_out(_, _) => "Paid out"

@@ -1,6 +1,6 @@
 // The statement: who pays what at each entry, and then everyone's account.
-import cabling { Account, Amounts, Settlement }
-import ./history { Entry, History }
+import cabling { Account, Amounts, Replacement, Settlement }
+import ./history { Entry, History, Replace }
 import ./layout { cells, columns, heading, total, yen }
 
 pub fn statement(history: History) -> Text {
@@ -18,9 +18,7 @@ fn describe(entry: Entry) -> Text {
     :moved(move, settlement) =>
       settled("{move.date}  {move.household} moves to {move.to}", settlement)
     :left(leave) => heading("{leave.date}  {leave.household} leaves")
-    :replaced(replacement, payments) => heading(
-      "{replacement.date}  {replacement.part} is replaced for {total(payments)}"
-    ) + amounts("Paid by", payments)
+    :replaced(event, replacement) => replaced(event, replacement)
     :installed(install, payments) => heading(
       "{install.date}  {install.part} is installed for {total(payments)}"
     ) + amounts("Paid by", payments)
@@ -35,6 +33,15 @@ fn settled(event: Str, settlement: Settlement) -> Text {
   heading("{event} for {yen(settlement.fee)}")
     + charges(settlement)
     + amounts("Refund to", settlement.refunds)
+}
+
+fn replaced(event: Replace, replacement: Replacement) -> Text {
+  purchase = heading("{event.date}  {event.part} is replaced for {total(replacement.payments)}")
+    + amounts("Paid by", replacement.payments)
+  price = event.sold_for else return purchase
+  sale = heading("{event.date}  The old {event.part} is sold for {yen(price)}")
+    + amounts("Refund to", replacement.refunds)
+  "{purchase}\n{sale}"
 }
 
 fn charges(settlement: Settlement) -> Text {
