@@ -24,6 +24,7 @@ type Step =
   | move(Who, to: u8)
   | leave(Who)
   | replace(part: u8, Order)
+  | sell(part: u8, Order, price: Sum)
   | install(upstream: u8, Order)
   | cash(List<CashStep>)
 
@@ -87,6 +88,10 @@ fn Model.is_user(self, who: Who, part: Int) -> Bool {
 
 fn Model.user_count(self, part: Int) -> Int { Who.all.count(who => @is_user(who, part)) }
 
+fn Model.users(self, part: Int) -> List<Who> {
+  @parts[part].stakes.map(stake => stake.who).filter(who => @is_user(who, part))
+}
+
 fn Model.value(self, part: Int) -> Int {
   ModelPart { cost, installed, life, .. } = @parts[part]
   end = Date.of(installed.year + life, installed.month, installed.day)
@@ -129,7 +134,7 @@ fn Model.buy(edit self, part: Int, order: Order, is_billed: Bool = false) -> Map
   var payers = List<Who>(), amounts = List<Int>()
   match order.bill {
     :split(cost) => {
-      payers = @parts[part].stakes.map(stake => stake.who).filter(who => @is_user(who, part))
+      payers = @users(part)
       amounts = split(cost, List.filled(payers.size, 1))
     }
     :listed(listed) => {
@@ -158,6 +163,48 @@ fn Model.buy(edit self, part: Int, order: Order, is_billed: Bool = false) -> Map
   @parts[part].installed = @today
   @parts[part].life = order.life
   payments
+}
+
+// The net cost, less what each stake is worth today, rounded up.
+fn Model.sunk_cost(self, who: Who) -> Int {
+  var sunk = @accounts[who].paid - @accounts[who].refunded
+  for at, part in @parts {
+    whole = part.stakes.sum(stake => stake.yen)
+    for stake in part.stakes {
+      if stake.who == who and stake.yen > 0 {
+        sunk -= Int((i128(stake.yen) * @value(at) + whole - 1) / whole)
+      }
+    }
+  }
+
+  sunk
+}
+
+// Splits the price equally, again and again, leaving out a user whose share would be too much.
+fn Model.sell(edit self, part: Int, price: Int) -> Map<Text, Int> {
+  var open = @users(part), shares = Map<Who, Int>()
+  loop {
+    equal = split(price - shares.values().sum(), List.filled(open.size, 1))
+    is_over = List.filled_by(open.size, at => equal[at] > @sunk_cost(open[at]))
+    over = is_over.find(true) else {
+      for at, who in open { shares[who] = equal[at] }
+      break
+    }
+
+    full = open.remove(over)
+    shares[full] = @sunk_cost(full)
+  }
+
+  var refunds = Map<Text, Int>()
+  for who, yen in shares {
+    @account(who).refunded += yen
+    @account(who).balance += yen
+    if yen > 0 { refunds[who.name] = yen }
+  }
+
+  @cash += price
+  @received += price
+  refunds
 }
 
 // Returns the fee for one part, and adds to the refunds.
@@ -359,6 +406,8 @@ fn take_step(edit network: Network, edit model: Model, step: Step) {
       expect plain(network.replace(date, "{part}", order.purchase()).payments)
         == model.buy(part, order, is_billed: order.bill is :split(_))
     }
+    :sell(pick, order, price) =>
+      take_sale(edit network, edit model, Int(pick) % model.parts.size, order, price)
     :install(pick, order) => {
       part = model.parts.size
       upstream = Int(pick) % part
@@ -381,6 +430,31 @@ fn take_step(edit network: Network, edit model: Model, step: Step) {
       expect_same_cash(network, model)
     }
   }
+}
+
+// The model buys the new equipment first, and then sells the old. What's due is the highest price.
+fn take_sale(edit network: Network, edit model: Model, part: Int, order: Order, sum: Sum) {
+  date = model.today
+  if model.user_count(part) == 0 {
+    expect network.replace(date, "{part}", order.purchase(), model.yen(sum, 1)) fails _
+    return
+  }
+
+  var after = copy model
+  if model.has_room([order.bill.cost()]) {
+    _ = after.buy(part, order, is_billed: order.bill is :split(_))
+  }
+
+  highest = after.users(part).sum(who => after.sunk_cost(who))
+  price = model.yen(sum, highest)
+  if price < 1 or price > highest or not model.has_room([order.bill.cost(), price]) {
+    expect network.replace(date, "{part}", order.purchase(), price) fails _
+    return
+  }
+
+  expect plain(network.replace(date, "{part}", order.purchase(), price).refunds)
+    == after.sell(part, price)
+  model = after
 }
 
 fn take_cash_step(edit network: Network, edit model: Model, step: CashStep) {

@@ -1,6 +1,8 @@
 // How far the odd yen can set apart two neighbors who do everything together.
+import time { Date }
 import ./helpers { amounts, day }
 import ./households { Connection }
+import ./money { Yen }
 import ./network { Network, NewPart }
 import ./purchase { Purchase }
 
@@ -44,13 +46,26 @@ type Days = Int where 0 <= it <= 400
 // The part's users share `cost`. If `others` lists payers, 101 and 102 each pay `cost` beside them.
 data Order { cost: u32, life: Life, others: Map<Other, u32>? }
 
-type Step = join(Other, Place) | move(Other, Place) | leave(Other) | replace(Place, Order)
+type Step =
+  | join(Other, Place)
+  | move(Other, Place)
+  | leave(Other)
+  | replace(Place, Order, sold_for: u32?)
 
 fn Order.purchase(self) -> Purchase {
   others = @others else return Purchase { cost: @cost, life_years: @life }
   var paid_by = amounts([("101", @cost), ("102", @cost)])
   for other, yen in others { paid_by[other.name] = yen }
   Purchase { cost: paid_by.values().sum(), life_years: @life, paid_by }
+}
+
+// A price that's too high is lowered to the most that's accepted, where every share is at its
+// limit.
+fn replace_and_sell(edit network: Network, date: Date, place: Place, order: Order, price: Yen?) {
+  sold_for = if price == some(0) { none } else { price }
+  _ = network.replace(date, place.name, order.purchase(), sold_for) catch :price_too_high(_, most) {
+    replace_and_sell(edit network, date, place, order, most)
+  }
 }
 
 test "neighbors differ by at most a yen for each purchase of a part, and each new user of it" (
@@ -95,8 +110,8 @@ test "neighbors differ by at most a yen for each purchase of a part, and each ne
       :leave(other) => if network.plugged_into(other.name) is not none {
         network.leave(date, other.name)
       }
-      :replace(place, order) => if place != :west {
-        _ = network.replace(date, place.name, order.purchase())
+      :replace(place, order, sold_for) => if place != :west {
+        replace_and_sell(edit network, date, place, order, sold_for.map(price => Yen(price)))
         limit += 1
       }
     }
