@@ -36,6 +36,8 @@ for number in range(event_count):
     roll = rng.random()
     if roll < 0.05:
         events.append({"date": date, "event": "replace", "part": rng.choice(list(upstream)), **purchase()})
+        if number % 2:
+            events[-1]["sold_for"] = 1 + number * 7919 % 50_000
     elif roll < 0.25 and connected:
         gone.append(connected.pop(rng.randrange(len(connected))))
         events.append({"date": date, "event": "leave", "household": gone[-1]})
@@ -75,7 +77,13 @@ def run(*options):
     return sections
 
 
-sections = run()
+# A sale's table goes with its replacement's.
+sections = []
+for heading, tables in run():
+    if heading[1:3] == ["The", "old"]:
+        sections[-1][1].update(tables)
+    else:
+        sections.append((heading, tables))
 assert len(sections) == len(events) + 2
 
 def value_on(date, installed, bought):
@@ -94,6 +102,10 @@ for event, (heading, tables) in zip([{"event": "found"}] + events, sections):
         paid[household] += yen(amount)
     if event["event"] == "replace":
         equipment[event["part"]] = (event["date"], event)
+        assert sum(yen(amount) for _, amount in tables.get("Refund", [])) == event.get("sold_for", 0), heading
+        for household, amount in tables.get("Refund", []):
+            refunded[household] += yen(amount)
+            assert event["part"] in path_from(plugs[household]) and refunded[household] <= paid[household], heading
     if event["event"] == "leave":
         user_counts.subtract(path_from(plugs.pop(event["household"])))
     if event["event"] not in ("join", "move"):
@@ -129,7 +141,7 @@ for event, (heading, tables) in zip(events, sections[1:]):
     for title, sign in [("Refund", 1), ("Received", 1), ("Paid", -1)]:
         for household, amount in tables.get(title, []):
             balances[household] += sign * yen(amount)
-    cash += sum(event.get("from", {}).values())
+    cash += sum(event.get("from", {}).values()) + event.get("sold_for", 0)
     suppliers += event.get("cost", 0)
     if balances["founder-0"] != earlier:
         running.append((event["date"], balances["founder-0"] - earlier, balances["founder-0"]))
@@ -157,3 +169,8 @@ events.append({"date": date, "event": "pay_supplier", "amount": suppliers})
 balances.subtract(proposal)
 cash, suppliers = cash - sum(proposal.values()) - suppliers, 0
 assert not check_balances()
+
+# Without the sales, every join and move is printed just the same.
+events = [{field: value for field, value in event.items() if field != "sold_for"} for event in events[:-2]]
+for event, with_sales, without in zip(events, sections[1:], run()[1:]):
+    assert event["event"] == "replace" or with_sales == without, event
