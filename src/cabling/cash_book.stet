@@ -57,6 +57,7 @@ pub fn CashBook.bill(edit self, shares: Amounts, cost: Yen) {
 // Enters the price of old equipment, which the treasurer gets at once, and the refunds it funds.
 pub fn CashBook.sell(edit self, price: Yen, refunds: Amounts) {
   proved require price == refunds.values().sum()
+  claim @has_replaced(old self, Amounts(), refunds)
 
   post(edit @tabs, :refunded, refunds)
   @cash += price
@@ -203,6 +204,25 @@ pub spec fn CashBook.has_billed(self, earlier: CashBook, shares: Amounts, cost: 
     and @owed_to_suppliers == earlier.owed_to_suppliers + cost
     and every name: Name {
       has_grown(@tab(name), earlier.tab(name), Tab { charged: amount_for(shares, name) })
+    }
+}
+
+// The cash has grown by just the refunds from a sale, and what suppliers are owed by just the
+// bills.
+pub spec fn CashBook.has_replaced(
+  self,
+  earlier: CashBook,
+  bills: Amounts,
+  refunds: Amounts,
+) -> Bool {
+  opaque
+  @cash == earlier.cash + refunds.values().sum()
+    and @owed_to_suppliers == earlier.owed_to_suppliers + bills.values().sum()
+    and every name: Name {
+      has_grown(@tab(name), earlier.tab(name), Tab {
+        refunded: amount_for(refunds, name),
+        charged: amount_for(bills, name),
+      })
     }
 }
 

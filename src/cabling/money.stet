@@ -63,15 +63,41 @@ pub proof fn shares_follow_weights(shares: [Yen], weights: [Yen], amount: Int) {
   }
 }
 
+// A share that's below its limit is at most a yen behind an earlier one, and behind no later one.
+pub spec fn is_even_within(shares: [Yen], limits: [Yen]) -> Bool {
+  shares.size == limits.size and every i, share in shares {
+    every j, other in shares {
+      share == limits[i] or other <= share + if j < i { 1 } else { 0 }
+    }
+  }
+}
+
 // Divides an amount as evenly as it can with no share above its limit. The odd yen go to the
 // earlier shares that have room for them.
 pub fn share_within(amount: Yen, limits: [Yen]) -> List<Yen> {
   require amount <= limits.sum()
+  claim result.size == limits.size and result.sum() == amount
+  claim every at, share in result { share <= limits[at] }
+  claim is_even_within(result, limits)
 
   // Every share is filled to this level, or to its limit, and that leaves at most a yen for each.
   level = limits.sum().partition_point(tried => total_at_level(limits, tried + 1) < amount)
+  proof next_level(limits, level)
   var odd_yen = amount - total_at_level(limits, level), shares = List<Yen>()
-  for limit in limits {
+  for done, limit in limits {
+    invariant shares.size == done
+    invariant 0 <= odd_yen <= limits[done..].count(later => later > level)
+    invariant shares.sum() + odd_yen + limits[done..].sum(later => min(later, level)) == amount
+    invariant every i in 0..done {
+      min(limits[i], level) <= shares[i] <= min(limits[i], level + 1)
+    }
+
+    invariant every i in 0..done {
+      if shares[i] < min(limits[i], level + 1) {
+        odd_yen == 0 and every j in i..done { shares[j] <= level }
+      }
+    }
+
     extra = if limit > level and odd_yen > 0 { 1 } else { 0 }
     shares.push(min(limit, level) + extra)
     odd_yen -= extra
@@ -81,5 +107,11 @@ pub fn share_within(amount: Yen, limits: [Yen]) -> List<Yen> {
 }
 
 fn total_at_level(limits: [Yen], level: Yen) -> Int { limits.sum(limit => min(limit, level)) }
+
+proof fn next_level(limits: [Yen], level: Int) {
+  claim limits.sum(limit => min(limit, level + 1))
+    == limits.sum(limit => min(limit, level)) + limits.count(limit => limit > level)
+  claim if level >= limits.sum() { limits.sum(limit => min(limit, level)) == limits.sum() }
+}
 
 type WholeUnits = Decimal(0)

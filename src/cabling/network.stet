@@ -9,14 +9,14 @@ import ./households {
 import ./money { Amounts, Name, Yen, amount_for }
 import ./part { Part }
 import ./parts {
-  Parts, Settlement, all_have_accounts, are_valued_by, has_right_users, has_same_stakes,
-  has_stake_in, refunds_in, release, renew, settle, total_paid, total_refunded, totals_of,
-  users_follow_move, users_follow_plug, worth_of,
+  Parts, Settlement, all_have_accounts, are_valued_by, covers_refunds, has_right_users,
+  has_same_stakes, has_stake_in, refunds_in, release, renew, settle, total_paid, total_refunded,
+  total_sunk, totals_of, users_follow_move, users_follow_plug, worth_of,
 }
 import ./payout { Creditor, propose }
 import ./problem { Problem }
 import ./purchase { Purchase }
-import ./sale { share_price }
+import ./sale { can_sell, is_shared_evenly, share_price }
 import ./spellings { Spellings, has_look_alikes, look_alike }
 import ./tree { Tree }
 
@@ -34,6 +34,8 @@ pub type Network {
   claim every name: Name { @parts.has(name) == @tree.upstream.has(name) }
   claim are_on_tree(@households, @tree)
   claim are_valued_by(@parts, @today)
+  // Nobody gets back more than they put in, whoever joins later.
+  claim covers_refunds(@parts, @today)
   claim all_have_accounts(@parts, @households)
   // A part's users are just the connected households whose path runs through it.
   claim has_right_users(@parts, @households, @tree)
@@ -114,6 +116,7 @@ pub fn Network.found(date: Date, new_parts: [NewPart], founders: [Connection]) -
     invariant has_same_plugs(households, founding)
     invariant has_right_users(parts, founding, tree)
     invariant all_have_accounts(parts, households)
+    invariant every name: Name { total_sunk(parts, name, date) == 0 }
     invariant turnover == new_parts[..done].sum(earlier => earlier.purchase.cost)
     invariant every _, part in parts { part.valued_on == date }
     invariant every _, part in parts { part.has_no_past() }
@@ -130,6 +133,8 @@ pub fn Network.found(date: Date, new_parts: [NewPart], founders: [Connection]) -
     prove is_bought(part, new_part.purchase, date)
     prove part.has_no_past()
     prove every i in 0..done { new_parts[i].name != new_part.name }
+    prove not parts.has(new_part.name)
+    prove every name: Name { part.sunk_by(name, date) == 0 }
     parts[new_part.name] = part
     open_accounts(edit households, payments)
     turnover += equipment.cost
@@ -179,6 +184,7 @@ pub fn Network.join(edit self, date: Date, household: Name, at: Name) -> Settlem
     users_are_counted(self, name)
   }
 
+  proof parts.refunds_stay_covered(@parts, @today, date)
   settlement = settle(edit @parts, path, household, date)
   @households[household] = at
   @spellings.add([household])
@@ -216,7 +222,9 @@ pub fn Network.leave(edit self, date: Date, household: Name) fails Problem {
   @check_date(date)
   at = @plugged_into(household) else fail Problem.not_connected(household)
   path = @tree.path_from(at) catch _ { panic("a household is plugged into a part of the tree") }
+  proof parts.refunds_stay_covered(@parts, @today, date)
   release(edit @parts, path, household)
+  proof parts.releasing_keeps_cover(@parts, old @parts, date)
   @households[household] = none
   proof users_follow_plug(
     @parts,
@@ -293,7 +301,9 @@ pub fn Network.move(edit self, date: Date, household: Name, to: Name) -> Settlem
       and lost.has(name) == (@is_using(household, name) and not @tree.leads_through(to, name))
   }
 
+  proof parts.refunds_stay_covered(@parts, @today, date)
   release(edit @parts, lost, household)
+  proof parts.releasing_keeps_cover(@parts, old @parts, date)
   spec released = @parts
   prove every name in gained { identical(released.get(name), (old @parts).get(name)) }
   settlement = settle(edit @parts, gained, household, date)
@@ -337,20 +347,43 @@ pub fn Network.replace(
   claim if fails { identical(self, old self) }
   claim succeeds
     == ((old @parts).get(name) is some(part)
-      and (old self).can_buy(purchase, date, part.user_count()))
-  claim if succeeds { @turnover == old @turnover + purchase.cost }
+      and (old self).can_buy(purchase, date, part.user_count())
+      and if sold_for is some(price) {
+        (old self).has_room_for(purchase.cost + price) and can_sell(old @parts, name, price, date)
+      })
+
+  claim if succeeds {
+    @turnover == old @turnover + purchase.cost + (sold_for else 0)
+  }
+
+  claim if succeeds { result.refunds.values().sum() == (sold_for else 0) }
+  claim if succeeds {
+    if sold_for is none {
+      result.refunds.is_empty()
+    } else {
+      is_shared_evenly(result.refunds, old @parts, name, date)
+    }
+  }
+
+  // The payments, and so the stakes, don't depend on the sale.
+  claim if succeeds and purchase.payments(name, (old @parts)[name].users()) returns unsold {
+    identical(result.payments, unsold)
+  }
+
   claim if succeeds { result.payments.values().sum() == purchase.cost }
   claim if succeeds { @has_bought(name, purchase, date) and @today == date }
   claim if succeeds { @parts[name].is_owned_by(result.payments) }
   claim identical(@tree, old @tree)
   claim @differs_only_in(old self, [name])
   claim has_same_plugs(@households, old @households)
-  claim if succeeds { @has_recorded(old self, result.payments) }
+  claim if succeeds { @has_recorded(old self, result.payments, result.refunds) }
   claim if succeeds { @has_added_names(old self, purchase.listed_payers()) }
-  claim if succeeds and purchase.paid_by is none {
-    @cash_book.has_billed(old @cash_book, result.payments, purchase.cost)
-  } else {
-    identical(@cash_book, old @cash_book)
+  claim if succeeds {
+    @cash_book.has_replaced(
+      old @cash_book,
+      if purchase.paid_by is none { result.payments } else { Amounts() },
+      result.refunds,
+    )
   }
 
   @check_date(date)
@@ -370,13 +403,30 @@ pub fn Network.replace(
 
   prove every payer in purchase.listed_payers() { payments.has(payer) }
 
+  proof parts.refunds_stay_covered(@parts, @today, date)
   renew(edit @parts, name, equipment, payments, refunds)
   prove is_bought(@parts[name], purchase, date)
+  prove @parts[name].is_owned_by(payments)
+  prove every other: Name {
+    other == name or identical(@parts.get(other), (old @parts).get(other))
+  }
+
+  prove covers_refunds(@parts, date)
 
   open_accounts(edit @households, payments)
   @spellings.add(purchase.listed_payers())
+  prove @spellings.are_those_of(@households)
+  prove not has_look_alikes(@households)
   if purchase.paid_by is none { @cash_book.bill(payments, equipment.cost) }
   @cash_book.sell(price, refunds)
+  prove @cash_book.has_replaced(
+    old @cash_book,
+    if purchase.paid_by is none { payments } else { Amounts() },
+    refunds,
+  ) by {
+    cases purchase.paid_by is none
+  }
+
   @turnover += equipment.cost + price
   @today = date
   Replacement { payments, refunds }
@@ -399,7 +449,7 @@ pub fn Network.install(edit self, date: Date, new_part: NewPart) -> Amounts fail
   claim if succeeds { @tree.has_added(old @tree, new_part.name, new_part.upstream) }
   claim @differs_only_in(old self, [new_part.name]) and identical(@cash_book, old @cash_book)
   claim has_same_plugs(@households, old @households)
-  claim if succeeds { @has_recorded(old self, result) }
+  claim if succeeds { @has_recorded(old self, result, Amounts()) }
   claim if succeeds {
     @has_added_names(old self, new_part.purchase.listed_payers())
   }
@@ -414,6 +464,7 @@ pub fn Network.install(edit self, date: Date, new_part: NewPart) -> Amounts fail
     payments.has(payer) == new_part.purchase.listed_payers().has(payer)
   }
 
+  proof parts.refunds_stay_covered(@parts, @today, date)
   @tree.add(new_part.name, new_part.upstream)
   @parts[new_part.name] = Part.new(equipment, [], payments)
   prove every household: Name {
@@ -451,6 +502,7 @@ pub fn Network.receive(edit self, date: Date, from: Amounts) fails Problem {
   @check_date(date)
   @check_listed(from)
   turnover = turnover_after(@turnover, from)
+  proof parts.refunds_stay_covered(@parts, @today, date)
   @cash_book.receive(from)
   @turnover = turnover
   @today = date
@@ -471,9 +523,10 @@ pub fn Network.pay_out(edit self, date: Date, to: Amounts) fails Problem {
 
   // A balance is at most what was put in, since no account shows more refunded than paid.
   prove every name: Name { @refunded_to(name) <= @paid_by(name) } by {
-    parts.refunds_are_covered(@parts, name)
+    parts.refunds_are_covered(@parts, name, @today)
   }
 
+  proof parts.refunds_stay_covered(@parts, @today, date)
   @cash_book.pay_out(to)
   @today = date
 }
@@ -492,6 +545,7 @@ pub fn Network.pay_supplier(edit self, date: Date, amount: Yen) fails Problem {
 
   @check_date(date)
   if amount < 1 { fail Problem.below_one_yen(none) }
+  proof parts.refunds_stay_covered(@parts, @today, date)
   @cash_book.pay_supplier(amount)
   @today = date
 }
@@ -516,6 +570,7 @@ pub fn Network.account(self, household: Name) -> Account {
   claim result.household == household and @is_account(result)
   claim result.refunded <= result.paid
 
+  proof parts.refunds_are_covered(@parts, household, @today)
   (paid, refunded) = totals_of(@parts, household)
   Account { household, is_connected: @plugged_into(household) is not none, paid, refunded }
 }
@@ -547,7 +602,7 @@ pub fn Network.balances(self) -> Balances {
   }
 
   prove every name: Name { @households.has(name) or @balance(name) == 0 } by {
-    parts.refunds_are_covered(@parts, name)
+    parts.refunds_are_covered(@parts, name, @today)
   }
 
   var by_household = Map<Name, Int>()
@@ -676,11 +731,16 @@ pub spec fn Network.has_recorded_settlement(
     }
 }
 
-// The accounts differ from the earlier ones by just these payments.
-pub spec fn Network.has_recorded(self, earlier: Network, payments: Amounts) -> Bool {
+// The accounts differ from the earlier ones by just these payments and refunds.
+pub spec fn Network.has_recorded(
+  self,
+  earlier: Network,
+  payments: Amounts,
+  refunds: Amounts,
+) -> Bool {
   every name: Name {
     @paid_by(name) == earlier.paid_by(name) + amount_for(payments, name)
-      and @refunded_to(name) == earlier.refunded_to(name)
+      and @refunded_to(name) == earlier.refunded_to(name) + amount_for(refunds, name)
   }
 }
 

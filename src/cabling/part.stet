@@ -92,6 +92,10 @@ pub fn Part.new(equipment: Equipment, users: [Name], payments: Amounts) -> Part 
   claim result.equipment == equipment and result.valued_on == equipment.installed
   claim every name: Name { result.paid_by(name) == amount_for(payments, name) }
   claim every name: Name { result.refunded_to(name) == 0 }
+  claim every name: Name { result.sunk_by(name, equipment.installed) == 0 } by {
+    fresh_stakes_have_full_worth(result)
+  }
+
   claim result.is_owned_by(payments)
   claim every name: Name { result.is_used_by(name) == users.has(name) }
   claim if users.all_distinct(name => name) { result.user_count() == users.size }
@@ -121,15 +125,21 @@ pub fn Part.replace(edit self, equipment: Equipment, payments: Amounts, refunds:
     @refunded_to(name) == (old self).refunded_to(name) + amount_for(refunds, name)
   }
 
+  claim every name: Name {
+    @sunk_by(name, equipment.installed)
+      == (old self).paid_by(name) - (old self).refunded_to(name) - amount_for(refunds, name)
+  }
+
   claim @is_owned_by(payments)
   claim @user_count() == (old self).user_count()
   claim every name: Name { @is_used_by(name) == (old self).is_used_by(name) }
 
   write_down(edit @holdings, 0)
   fund(edit @holdings, payments)
-  for household, refund in refunds { @holdings[household].refunded += refund }
+  refund_sale(edit @holdings, refunds)
   @valued_on = equipment.installed
   @equipment = equipment
+  proof fresh_stakes_have_full_worth(self)
 }
 
 pub fn Part.admit(edit self, newcomer: Name, date: Date) -> Charge {
@@ -198,7 +208,14 @@ pub spec fn Part.is_used_by(self, household: Name) -> Bool {
   holding_of(@holdings, household).is_user
 }
 
+// The users, in the order that they first used or paid for the part.
+pub spec fn Part.user_names(self) -> [Name] {
+  opaque
+  @holdings.entry_list().filter(entry => entry.value.is_user).map(entry => entry.key)
+}
+
 pub fn Part.users(self) -> List<Name> {
+  claim result == @user_names()
   claim result.size == @user_count() and result.all_distinct(name => name)
   claim every name: Name { result.has(name) == @is_used_by(name) }
 
@@ -228,18 +245,20 @@ pub fn Part.refunded_to(self, household: Name) -> Yen { holding_of(@holdings, ho
 // What the household has paid for the part, and can't get back from newcomers. It's below zero if
 // a sale has refunded it more than that.
 pub fn Part.sunk_cost(self, household: Name, date: Date) -> Int {
-  holding = holding_of(@holdings, household)
-  holding.paid - holding.refunded - @worth_of(holding.stake, date)
+  require @valued_on <= date
+  claim result == @sunk_by(household, date)
+
+  @paid_by(household) - @refunded_to(household) - @refundable(household, date)
 }
 
 // The most that newcomers could still refund the household for this equipment.
-pub fn Part.refundable(self, household: Name, date: Date) -> Yen {
-  @worth_of(holding_of(@holdings, household).stake, date)
-}
-
 // This rounds up, since any stake may get an odd yen when the stakes are next written down. Writing
 // them down now would change those odd yen, and so a later fee.
-fn Part.worth_of(self, stake: Yen, date: Date) -> Yen {
+pub fn Part.refundable(self, household: Name, date: Date) -> Yen {
+  require @valued_on <= date
+  claim result == @stake_worth(household, date)
+
+  stake = holding_of(@holdings, household).stake
   if stake == 0 { return 0 }
   stake.mul_div(@equipment.value_on(date), @equipment.value_on(@valued_on), :ceiling)
     else panic("a stake is part of the value, which never rises")
@@ -250,6 +269,30 @@ fn Part.worth_of(self, stake: Yen, date: Date) -> Yen {
 pub spec fn Part.stake_of(self, household: Name) -> Int { holding_of(@holdings, household).stake }
 
 pub spec fn Part.total_stake(self) -> Int { total_stake(@holdings) }
+
+// What the household's stake is worth on a later date, rounded up.
+pub spec fn Part.stake_worth(self, household: Name, date: Date) -> Int {
+  if date < @valued_on { return @stake_of(household) }
+  portion(@stake_of(household), @equipment.value_on(date), @equipment.value_on(@valued_on))
+}
+
+pub spec fn Part.sunk_by(self, household: Name, date: Date) -> Int {
+  opaque
+  @paid_by(household) - @refunded_to(household) - @stake_worth(household, date)
+}
+
+pub proof fn sunk_cost_never_falls(part: Part, household: Name, earlier: Date, later: Date) {
+  require part.valued_on <= earlier <= later
+  claim part.sunk_by(household, earlier) <= part.sunk_by(household, later)
+  claim part.sunk_by(household, later) <= part.paid_by(household) - part.refunded_to(household)
+
+  equipment.value_never_rises(part.equipment, earlier, later)
+}
+
+pub proof fn same_money_sinks_alike(part: Part, earlier: Part, household: Name, date: Date) {
+  require part.has_same_money(earlier)
+  claim part.sunk_by(household, date) == earlier.sunk_by(household, date)
+}
 
 pub spec fn Part.has_same_stakes(self, earlier: Part) -> Bool {
   @equipment == earlier.equipment
@@ -283,6 +326,37 @@ fn holding_of(holdings: Holdings, household: Name) -> Holding {
 
 spec fn total_stake(holdings: Holdings) -> Int { holdings.values().sum(holding => holding.stake) }
 
+// `stake / whole` of the value, rounded up.
+spec fn portion(stake: Int, value: Int, whole: Int) -> Int {
+  if whole <= 0 { 0 } else { (stake * value).ceil_div(whole) }
+}
+
+proof fn fresh_stakes_have_full_worth(part: Part) {
+  claim every name: Name {
+    part.stake_worth(name, part.valued_on) == part.stake_of(name)
+  }
+
+  prove every name: Name { 0 <= part.stake_of(name) <= part.total_stake() }
+}
+
+// A fee buys a stake and a refund comes out of one, so neither lowers a sunk cost.
+pub proof fn admitting_keeps_sunk_costs(
+  part: Part,
+  earlier: Part,
+  newcomer: Name,
+  charge: Charge,
+  name: Name,
+) {
+  require earlier.valued_on <= part.valued_on and part.has_admitted(earlier, newcomer, charge)
+  require charge.value == earlier.equipment.value_on(part.valued_on)
+  require part.paid_by(name)
+    == earlier.paid_by(name) + if name == newcomer { charge.fee } else { 0 }
+  require part.refunded_to(name) == earlier.refunded_to(name) + amount_for(charge.refunds, name)
+  claim part.sunk_by(name, part.valued_on) >= earlier.sunk_by(name, part.valued_on)
+
+  fresh_stakes_have_full_worth(part)
+}
+
 spec fn has_same_users(holdings: Holdings, earlier: Holdings) -> Bool {
   every name: Name {
     holding_of(holdings, name).is_user == holding_of(earlier, name).is_user
@@ -311,6 +385,22 @@ fn fund(edit holdings: Holdings, payments: Amounts) {
   }
 
   for household, amount in payments { holdings.get_or_insert(household, Holding {}).pay_in(amount) }
+}
+
+// Unlike a fee's refunds, these come out of no stake.
+fn refund_sale(edit holdings: Holdings, refunds: Amounts) {
+  claim total_stake(holdings) == total_stake(old holdings)
+  claim holdings.values().count(holding => holding.is_user)
+    == (old holdings).values().count(holding => holding.is_user)
+  claim has_same_users(holdings, old holdings)
+  claim every name: Name {
+    holding_of(holdings, name).paid == holding_of(old holdings, name).paid
+      and holding_of(holdings, name).stake == holding_of(old holdings, name).stake
+      and holding_of(holdings, name).refunded
+        == holding_of(old holdings, name).refunded + amount_for(refunds, name)
+  }
+
+  for household, refund in refunds { holdings[household].refunded += refund }
 }
 
 fn take_fee(edit holdings: Holdings, newcomer: Name, fee: Yen) {

@@ -56,10 +56,13 @@ pub fn settle(edit parts: Parts, path: [Name], newcomer: Name, date: Date) -> Se
       == total_refunded(old parts, name) + amount_for(result.refunds, name)
   }
 
+  claim if covers_refunds(old parts, date) { covers_refunds(parts, date) }
+
   var fee: Yen = 0, refunds = Amounts(), charges = Map<Name, Charge>()
   for done, name in path {
     invariant charges.keys() == path[..done]
     invariant are_valued_by(parts, date)
+    invariant if covers_refunds(old parts, date) { covers_refunds(parts, date) }
     invariant every other: Name {
       charges.has(other) or identical(parts.get(other), (old parts).get(other))
     }
@@ -117,7 +120,20 @@ fn admit(edit parts: Parts, name: Name, newcomer: Name, date: Date) -> Charge {
       == total_refunded(old parts, other) + amount_for(result.refunds, other)
   }
 
-  parts[name].admit(newcomer, date)
+  claim if covers_refunds(old parts, date) { covers_refunds(parts, date) }
+
+  charge = parts[name].admit(newcomer, date)
+  prove every other: Name {
+    parts[name].sunk_by(other, date) >= (old parts)[name].sunk_by(other, date)
+  } by {
+    part.admitting_keeps_sunk_costs(parts[name], (old parts)[name], newcomer, charge, other)
+  }
+
+  prove every other: Name {
+    total_sunk(parts, other, date) >= total_sunk(old parts, other, date)
+  }
+
+  charge
 }
 
 pub fn release(edit parts: Parts, path: [Name], user: Name) {
@@ -133,7 +149,10 @@ pub fn release(edit parts: Parts, path: [Name], user: Name) {
     total_refunded(parts, name) == total_refunded(old parts, name)
   }
 
+  claim parts.keys() == (old parts).keys()
+
   for done, name in path {
+    invariant parts.keys() == (old parts).keys()
     invariant every other: Name { total_paid(parts, other) == total_paid(old parts, other) }
     invariant every other: Name {
       total_refunded(parts, other) == total_refunded(old parts, other)
@@ -167,13 +186,18 @@ pub fn renew(
     total_refunded(parts, other) == total_refunded(old parts, other) + amount_for(refunds, other)
   }
 
+  claim every other: Name {
+    total_sunk(parts, other, equipment.installed)
+      == sunk_after_write_off(old parts, name, other, equipment.installed)
+        - amount_for(refunds, other)
+  }
+
   parts[name].replace(equipment, payments, refunds)
 }
 
 // What the household has paid and been refunded, over all the parts.
 pub fn totals_of(parts: Parts, household: Name) -> (Yen, Yen) {
   claim result.0 == total_paid(parts, household) and result.1 == total_refunded(parts, household)
-  claim result.1 <= result.0
 
   var paid = 0, refunded = 0
   for _, part in parts {
@@ -259,8 +283,72 @@ pub spec fn total_refunded(parts: Parts, household: Name) -> Int {
   parts.values().sum(part => part.refunded_to(household))
 }
 
-pub proof fn refunds_are_covered(parts: Parts, household: Name) {
+pub spec fn total_sunk(parts: Parts, household: Name, date: Date) -> Int {
+  opaque
+  parts.values().sum(part => part.sunk_by(household, date))
+}
+
+pub spec fn sunk_after_write_off(parts: Parts, sold: Name, household: Name, date: Date) -> Int {
+  total_sunk(parts, household, date)
+    + if parts.get(sold) is some(part) { part.stake_worth(household, date) } else { 0 }
+}
+
+// Nobody would get back more than they've paid, even if all their stakes were bought out that day.
+pub spec fn covers_refunds(parts: Parts, date: Date) -> Bool {
+  opaque
+  every name: Name { total_sunk(parts, name, date) >= 0 }
+}
+
+pub proof fn refunds_stay_covered(parts: Parts, earlier: Date, later: Date) {
+  require are_valued_by(parts, earlier) and covers_refunds(parts, earlier) and earlier <= later
+  claim covers_refunds(parts, later)
+
+  prove every name: Name {
+    total_sunk(parts, name, earlier) <= total_sunk(parts, name, later)
+  } by {
+    prove every books in parts.values() {
+      books.sunk_by(name, earlier) <= books.sunk_by(name, later)
+    } by {
+      part.sunk_cost_never_falls(books, name, earlier, later)
+    }
+  }
+}
+
+pub proof fn releasing_keeps_cover(parts: Parts, earlier: Parts, date: Date) {
+  require parts.keys() == earlier.keys() and covers_refunds(earlier, date)
+  require every name, books in earlier { parts[name].has_same_money(books) }
+  claim covers_refunds(parts, date)
+
+  prove every name: Name {
+    total_sunk(parts, name, date) == total_sunk(earlier, name, date)
+  } by {
+    prove every at in 0..parts.size {
+      parts.value_at(at).sunk_by(name, date) == earlier.value_at(at).sunk_by(name, date)
+    } by {
+      part.same_money_sinks_alike(parts.value_at(at), earlier.value_at(at), name, date)
+    }
+  }
+}
+
+proof fn sunk_is_within_net_cost(all: [Part], household: Name, date: Date) {
+  require every books in all { books.valued_on <= date }
+  claim all.sum(books => books.sunk_by(household, date))
+      + all.sum(books => books.refunded_to(household))
+    <= all.sum(books => books.paid_by(household))
+
+  if all.last() is some(last) {
+    sunk_is_within_net_cost(all[..all.size - 1], household, date)
+    part.sunk_cost_never_falls(last, household, date, date)
+  }
+}
+
+pub proof fn refunds_are_covered(parts: Parts, household: Name, date: Date) {
+  require are_valued_by(parts, date) and covers_refunds(parts, date)
   claim 0 <= total_refunded(parts, household) <= total_paid(parts, household)
+
+  prove total_sunk(parts, household, date) >= 0
+
+  sunk_is_within_net_cost(parts.values(), household, date)
 }
 
 proof fn admitting_adds_user(

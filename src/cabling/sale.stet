@@ -1,20 +1,31 @@
 // Selling a part's old equipment, and who gets the price.
 import time { Date }
-import ./money { Amounts, Name, Yen, share_within }
-import ./parts { Parts }
+import ./money { Amounts, Name, Yen, amount_for, share_within }
+import ./parts { Parts, sunk_after_write_off }
 import ./problem { Problem }
 
 // Shares the price among the part's users, and leaves out a share of ¥0. None gets more than its
 // sunk cost, or it could get back more than it put in, today or when its stakes are bought out.
 pub fn share_price(parts: Parts, sold: Name, price: Yen, date: Date) -> Amounts {
+  claim succeeds == can_sell(parts, sold, price, date)
+  claim if succeeds {
+    result.values().sum() == price and is_shared_evenly(result, parts, sold, date)
+  }
+
   users = parts[sold].users()
   if price < 1 { fail Problem.price_below_one_yen(sold) }
   if users.is_empty() { fail Problem.nobody_to_refund(sold) }
   limits = users.map(user => sunk_cost_after_write_off(parts, sold, user, date))
+  prove limits.sum() == users.sum(user => sunk_after_write_off(parts, sold, user, date))
   if price > limits.sum() { fail Problem.price_too_high(sold, limits.sum()) }
 
   var refunds = Amounts()
-  for at, share in share_within(price, limits) {
+  shares = share_within(price, limits)
+  for at, share in shares {
+    invariant refunds.values().sum() == shares[..at].sum()
+    invariant every name, refund in refunds { refund > 0 and users[..at].has(name) }
+    invariant every i in 0..at { amount_for(refunds, users[i]) == shares[i] }
+
     if share > 0 { refunds[users[at]] = share }
   }
 
@@ -23,7 +34,38 @@ pub fn share_price(parts: Parts, sold: Name, price: Yen, date: Date) -> Amounts 
 
 // What the household pays for the new equipment doesn't count, since all of that is a stake.
 fn sunk_cost_after_write_off(parts: Parts, sold: Name, household: Name, date: Date) -> Yen {
-  var sunk: Int = parts[sold].refundable(household, date)
-  for _, part in parts { sunk += part.sunk_cost(household, date) }
-  sunk
+  claim result == sunk_after_write_off(parts, sold, household, date)
+
+  var sunk = 0
+  for at in 0..parts.size {
+    invariant sunk == parts.values()[..at].sum(part => part.sunk_by(household, date))
+
+    sunk += parts.value_at(at).sunk_cost(household, date)
+  }
+
+  sunk + parts[sold].refundable(household, date)
+}
+
+// The part has users, and the price is from ¥1 to all that they've sunk.
+pub spec fn can_sell(parts: Parts, sold: Name, price: Int, date: Date) -> Bool {
+  opaque
+  parts.get(sold) is some(part)
+    and part.user_count() > 0
+    and 1 <= price <= part.user_names().sum(user => sunk_after_write_off(parts, sold, user, date))
+}
+
+// Only users are refunded, and none by more than its sunk cost. One that gets less than that is at
+// most a yen behind an earlier user, and behind no later one.
+pub spec fn is_shared_evenly(refunds: Amounts, parts: Parts, sold: Name, date: Date) -> Bool {
+  opaque
+  parts.get(sold) is some(part)
+    and (every name, refund in refunds {
+      part.is_used_by(name) and 0 < refund <= sunk_after_write_off(parts, sold, name, date)
+    })
+    and every i, user in part.user_names() {
+      every j, other in part.user_names() {
+        amount_for(refunds, user) == sunk_after_write_off(parts, sold, user, date)
+          or amount_for(refunds, other) <= amount_for(refunds, user) + if j < i { 1 } else { 0 }
+      }
+    }
 }
