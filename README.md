@@ -40,7 +40,7 @@ command prints a statement of who pays what at each event, and then everyone's a
 | `join` | `household`, and the part that it plugs in `at` |
 | `move` | `household`, and the part that it moves `to` |
 | `leave` | `household` |
-| `replace` | `part`, `cost`, `life_years` |
+| `replace` | `part`, `cost`, `life_years`, and `sold_for` if the old equipment was sold |
 | `install` | `part`, `upstream`, `cost`, `life_years`, for a new branch of the tree |
 | `receive` | `from`, the yen received from each household |
 | `pay_out` | `to`, the yen paid to each household |
@@ -48,6 +48,18 @@ command prints a statement of who pays what at each event, and then everyone's a
 
 A part's users pay its cost equally. To say otherwise, put `"paid_by": {"101": 5000, "102": 3000}`
 beside the `cost`. A part that nobody uses yet needs that, unless it's free.
+
+If a replacement's old equipment was sold, even after its life has ended, add its price, as in
+`"sold_for": 8000`. That goes into the cash in hand, and is refunded evenly to the households that
+use the part that day, with the odd yen to the earlier users. The new equipment is paid for just as
+it would be without the sale, and no later fee changes. The replacement is refused if the price is
+below ¥1 or nobody uses the part.
+
+**A sale never gives a household back more than it put in.** So its share stops at its *sunk cost*:
+what it has paid for all the parts, less its refunds and what later newcomers could still refund
+it. One that has only just joined worn-out equipment for free may get little or nothing. The other
+users share the rest, and if they can't take it all, the replacement is refused with the highest
+price that would fit.
 
 Use a `move` when a connected household changes switches. It pays as a newcomer would for the parts
 that are new to it, and nothing for those that it was already using. It keeps its stake in any that
@@ -75,7 +87,8 @@ to it. Below ¥0, it owes.
 **The founding, and any purchase with `paid_by`, count as paid directly,** and change no balance, so
 don't record that money as received. That covers every installation that costs anything. A
 replacement without `paid_by` *bills* its users their shares, and the treasurer owes suppliers its
-cost.
+cost. With or without `paid_by`, the treasurer gets a `sold_for` that day, so don't record that as
+received either. Each share of it raises a balance, and a notice nets it with the bill in one row.
 
 | Option | What it does |
 |-|-|
@@ -143,7 +156,8 @@ supplier's payment with `pay_supplier`.
 Callers import cabling.stet, whose `Network` has `found`, `join`, `move`, `leave`, `replace`,
 `install` and `accounts`. For the cash book it has `receive`, `pay_out`, `pay_supplier`,
 `balance_of`, `balances` and `proposed_payout`. For one household's notice, make a `Notice`, call
-its `follow` after every entry, and read its `lines`.
+its `follow` after every entry, and read its `lines`. `replace` takes an optional `sold_for` after
+the purchase, and returns a `Replacement`, which has the `payments` and the sale's `refunds`.
 
 The code is in src/cabling/, and uses no files, clock or network. In a project of your own, run
 `stet add THIS_FOLDER sakura/cabling`, with any scope in place of `sakura`, and write
@@ -182,7 +196,7 @@ its portion of the value that's lost.
 - A part's value falls in a straight line by the day, and never rises as it ages. It costs nothing
   from the anniversary that ends its life.
 
-**Refunds**
+**Refunds from fees**
 - Each joining fee equals the refunds it funds, in whole yen, and none goes to the newcomer.
 - A refund goes only to someone with a stake in a part on the newcomer's path, and is no more than
   that stake. Stakes lose value in proportion to their size, each to within a yen.
@@ -190,7 +204,17 @@ its portion of the value that's lost.
   one of its users still holds more than a share and a yen.
 - Nobody is passed over. Between two of a part's users, or two of its other contributors, the one
   whose stake is worth as much or more is refunded as much or more, to within two yen.
-- Nobody's account shows more refunded than paid.
+
+**Sales**
+- The refunds from a sale add up to its price, in whole yen. They go only to the part's users, and
+  none is ¥0 or more than its household's sunk cost.
+- A user that gets less than its sunk cost is at most a yen behind an earlier user, and behind no
+  later one. The order of the users is only tested.
+- The new equipment, its payments and its stakes are as they'd be without the sale, and no other
+  part changes. That later fees are then the same to the yen is only tested.
+- Beyond the reasons below, a replacement with a sale is refused exactly when the price is below ¥1,
+  can't be counted or is more than the users' sunk costs together, or nobody uses the part. Then it
+  changes nothing.
 
 **Moves**
 - A mover's fee is the sum of one charge for each part that's on its new path and not on its old
@@ -203,6 +227,7 @@ its portion of the value that's lost.
   changes nothing.
 
 **The books**
+- Nobody's account shows more refunded than paid, counting both fees and sales.
 - They never have two households whose names look alike. A founder, a newcomer or anyone in a
   `paid_by` is entered under the name as it was typed, and no name is ever dropped. Which names look
   alike is only tested.
@@ -219,10 +244,10 @@ its portion of the value that's lost.
 - The accounts begin with what was paid at the founding. Each join, move, replacement and
   installation changes them by just the amounts that it returns, and a departure moves no money and
   no stake. They leave out nobody who has paid or is connected, and list nobody twice.
-- A join, departure, replacement or installation is refused exactly when it's out of date order, its
-  household is already connected or isn't, its part is unknown or doesn't fit the tree, its cost
-  isn't covered, its life or its money can't be counted, or it would put two names that look alike
-  in the books. Then it changes nothing.
+- A join, departure, installation or replacement without a sale is refused exactly when it's out of
+  date order, its household is already connected or isn't, its part is unknown or doesn't fit the
+  tree, its cost isn't covered, its life or its money can't be counted, or it would put two names
+  that look alike in the books. Then it changes nothing.
 
 **The cash book**
 - Cash in hand is never negative. With what households owe, it always equals what households and
@@ -230,7 +255,8 @@ its portion of the value that's lost.
 - Nobody is ever paid out more than the money received from them, plus what they paid directly.
 - The cash and every balance begin at ¥0. A join or a move changes balances by just its fee and its
   refunds. A replacement without `paid_by` bills just the shares that it returns, and adds its cost
-  to what suppliers are owed. Other purchases, and departures, leave the cash book alone.
+  to what suppliers are owed. A sale adds just its price to the cash, and its refunds to the
+  balances. Otherwise purchases and departures leave the cash book alone.
 - A receipt, a payout or a payment to suppliers changes the cash, the balances and what suppliers
   are owed by just its amounts, and changes no stake, account or connection.
 - Each is refused exactly when it's out of date order, has an empty list or an amount below ¥1,
