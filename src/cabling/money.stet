@@ -82,10 +82,8 @@ pub fn share_within(amount: Yen, limits: [Yen]) -> List<Yen> {
 
   // Every share is filled to this level, or to its limit, and that leaves at most a yen for each.
   level = limits.sum().partition_point(tried => total_at_level(limits, tried + 1) < amount)
-  proof next_level(limits, level)
   var odd_yen = amount - total_at_level(limits, level), shares = List<Yen>()
   for done, limit in limits {
-    invariant shares.size == done
     invariant 0 <= odd_yen <= limits[done..].count(later => later > level)
     invariant shares.sum() + odd_yen + limits[done..].sum(later => min(later, level)) == amount
     invariant every i in 0..done {
@@ -107,11 +105,5 @@ pub fn share_within(amount: Yen, limits: [Yen]) -> List<Yen> {
 }
 
 fn total_at_level(limits: [Yen], level: Yen) -> Int { limits.sum(limit => min(limit, level)) }
-
-proof fn next_level(limits: [Yen], level: Int) {
-  claim limits.sum(limit => min(limit, level + 1))
-    == limits.sum(limit => min(limit, level)) + limits.count(limit => limit > level)
-  claim if level >= limits.sum() { limits.sum(limit => min(limit, level)) == limits.sum() }
-}
 
 type WholeUnits = Decimal(0)

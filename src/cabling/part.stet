@@ -335,8 +335,6 @@ proof fn fresh_stakes_have_full_worth(part: Part) {
   claim every name: Name {
     part.stake_worth(name, part.valued_on) == part.stake_of(name)
   }
-
-  prove every name: Name { 0 <= part.stake_of(name) <= part.total_stake() }
 }
 
 // A fee buys a stake and a refund comes out of one, so neither lowers a sunk cost.

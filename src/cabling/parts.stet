@@ -346,8 +346,6 @@ pub proof fn refunds_are_covered(parts: Parts, household: Name, date: Date) {
   require are_valued_by(parts, date) and covers_refunds(parts, date)
   claim 0 <= total_refunded(parts, household) <= total_paid(parts, household)
 
-  prove total_sunk(parts, household, date) >= 0
-
   sunk_is_within_net_cost(parts.values(), household, date)
 }
 
