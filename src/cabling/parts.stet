@@ -99,6 +99,8 @@ pub fn settle(edit parts: Parts, path: [Name], newcomer: Name, date: Date) -> Se
     prove (old parts).has(name) and charge.is_fair((old parts)[name], newcomer, date)
     prove every other, _ in charge.refunds { (old parts)[name].stake_of(other) > 0 }
     prove every other, _ in charge.refunds { has_stake_in(old parts, path, other) }
+    prove parts[name].has_put_users_first((old parts)[name], charge)
+    prove parts[name].has_passed_nobody_over(newcomer, charge)
     fee += charge.fee
     add_amounts(edit refunds, charge.refunds)
     charges[name] = charge
