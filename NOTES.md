@@ -1,7 +1,7 @@
 # Notes
 
 ## Open questions
-- What should happen when an even share of a sale would give a household back more than it put in? The ticket on sales asks for even shares, but SPEC.md forbids that (rule 4), so the rule wins. It happens when a household joined worn-out equipment for free, when others paid for it, or when the price is very high. For now, that household's share stops at its sunk cost (see below), and the other users share the rest. If they can't take it all, the replacement is refused. The owner might prefer to exempt sales from rules 4 and 11, or to give the rest to earlier payers or a common fund.
+- What should happen when an even share of a sale would give a household back more than it put in? The ticket on sales asks for even shares, but SPEC.md forbids that (rule 4), so the rule wins. It happens when a household joined worn-out equipment for free, when others paid for it, or when the price is very high. For now, that household's share stops at its sunk cost (see below), and the other users share the rest. If they can't take it all, the replacement is refused. If the example's old router is sold for ¥8,000, 105 gets ¥346, and the others ¥588 or ¥589. The owner might prefer to exempt sales from rules 4 and 11, or to give the rest to earlier payers or a common fund.
 
 ## Rules that always hold
 1. A newcomer pays only for equipment on their own path to the outside line.
