@@ -183,9 +183,10 @@ fn main() {
 
 ## What's proved, and what isn't
 
-These are proved of the library, for every call that returns, given that normalizing a name does. A
-household's *stake* in a part is what it has paid toward the present equipment, less its refunds and
-its portion of the value that's lost.
+The rules below are proved of the library, for every call that doesn't panic or hang. A household's
+*stake* in a part is what it has paid toward the present equipment, less its refunds from fees and
+its portion of the value that's lost. Money *can be counted* while all that's ever been paid stays
+below 2^63 yen, and a life can be if it ends by the year 9999.
 
 **Fees**
 - A joining fee is the sum of one charge for each part on the newcomer's path, and nothing else.
@@ -202,19 +203,19 @@ its portion of the value that's lost.
   that stake. Stakes lose value in proportion to their size, each to within a yen.
 - A refund never takes a user's stake below an equal share. Nobody else is refunded for a part while
   one of its users still holds more than a share and a yen.
-- Nobody is passed over. Between two of a part's users, or two of its other contributors, the one
-  whose stake is worth as much or more is refunded as much or more, to within two yen.
+- Among a part's users, and then among its other contributors, a fee is divided in proportion to
+  what each is owed. That's only tested. The proof says less: within each group, a larger or equal
+  stake is refunded at least as much, to within two yen.
 
 **Sales**
-- The refunds from a sale add up to its price, in whole yen. They go only to the part's users, and
-  none is ¥0 or more than its household's sunk cost.
-- A user that gets less than its sunk cost is at most a yen behind an earlier user, and behind no
-  later one. The order of the users is only tested.
+- The refunds from a sale add up to its price, in whole yen, and go only to the part's users. Each
+  is at least ¥1, and at most its household's sunk cost.
+- The shares are even, with the odd yen to the earlier users, except where one stops at its sunk
+  cost. Which users count as earlier is only tested.
 - The new equipment, its payments and its stakes are as they'd be without the sale, and no other
   part changes. That later fees are then the same to the yen is only tested.
-- Beyond the reasons below, a replacement with a sale is refused exactly when the price is below ¥1,
-  can't be counted or is more than the users' sunk costs together, or nobody uses the part. Then it
-  changes nothing.
+- A replacement that would be accepted without its sale is refused exactly when nobody uses the
+  part, or the price is below ¥1, can't be counted or is more than the users' sunk costs together.
 
 **Moves**
 - A mover's fee is the sum of one charge for each part that's on its new path and not on its old
@@ -223,11 +224,12 @@ its portion of the value that's lost.
 - Nobody is charged or refunded for a part that the mover was already using, and nobody's stake in
   it changes. A part that's on both paths, or on neither, doesn't change at all.
 - A move is refused exactly when it's out of date order, the household isn't connected, the part is
-  unknown or is the one that it's plugged into, or the new parts' value can't be counted. Then it
-  changes nothing.
+  unknown or is the one that it's plugged into, or the new parts' value can't be counted.
 
 **The books**
-- Nobody's account shows more refunded than paid, counting both fees and sales.
+- An entry of any kind that's refused changes nothing.
+- Nobody's account shows more refunded than paid, counting the refunds from both fees and sales.
+  An account counts a fee, a bill or a refund when it's due, even if no money has changed hands yet.
 - They never have two households whose names look alike. A founder, a newcomer or anyone in a
   `paid_by` is entered under the name as it was typed, and no name is ever dropped. Which names look
   alike is only tested.
@@ -247,7 +249,7 @@ its portion of the value that's lost.
 - A join, departure, installation or replacement without a sale is refused exactly when it's out of
   date order, its household is already connected or isn't, its part is unknown or doesn't fit the
   tree, its cost isn't covered, its life or its money can't be counted, or it would put two names
-  that look alike in the books. Then it changes nothing.
+  that look alike in the books.
 
 **The cash book**
 - Cash in hand is never negative. With what households owe, it always equals what households and
@@ -261,19 +263,20 @@ its portion of the value that's lost.
   are owed by just its amounts, and changes no stake, account or connection.
 - Each is refused exactly when it's out of date order, has an empty list or an amount below ¥1,
   names someone who isn't in the books, receives more than can be counted, pays anyone more than
-  they're owed, or pays more than the cash in hand. Then it changes nothing.
+  they're owed, or pays more than the cash in hand.
 - `balances` lists just the balances that aren't ¥0.
 - A proposal that isn't empty would be accepted, and leaves the cash that suppliers are owed. It
   pays whole balances, and none below the minimum to a connected household. Anyone else who's owed
   money is passed over only if the cash that's left over wouldn't cover them. Who comes first is
   only tested.
-- A notice's running balances are the sums of its amounts, none of which is ¥0, and the last is the
-  household's balance when the notice last followed the books. Its dates and words are only tested.
+- A notice's amounts add up to its running balances, and end at the household's balance as of the
+  last `follow`. No amount is ¥0. That each entry has its own row, with the right date, words and
+  amount, is only tested.
 
 The rest is only tested:
 
-- A slow model, run on generated trees and histories, checks just how a refund is divided within
-  those limits, who gets each odd yen, who comes first in a proposal, and the order of the accounts,
+- A slow model, run on generated trees and histories, checks the proportions in which a fee is
+  refunded, who gets each odd yen, who comes first in a proposal, and the order of the accounts,
   the balances and a move's charges. Examples check which problem a refusal names.
 - Examples and generated histories check which names look alike, and which don't.
 - Generated histories check the limit in NOTES.md on how far the odd yen set two neighbors apart,
