@@ -41,3 +41,54 @@ router costs ¥20,000.
    accepted, and leaves ¥1,612 toward the supplier's ¥9,000.
 7. **A repeated option is dropped, with no warning.** `--household a --household b` prints only
    `b`'s notice.
+
+## 2027-01-07, at 93be7e0
+
+**No bug found.** The code is the same as in the review above, so this one looked elsewhere.
+
+### What was tried
+- 500 random histories, with 33,835 accepted events of every kind, founded in years from 1 to 9900.
+  In place of a model, each was compared with a changed copy of itself, and all of these held:
+  - Taking out the sales and the cash entries changes no fee, refund from a fee, or purchase.
+  - Without `sold_for`, the statement, both reports and any refusal are the same, byte for byte, as
+    those of a build from before sales (801511d).
+  - A report with `--on` is that of the history cut off at that day.
+  - Renaming the households so that they sort the other way, or shuffling an event's fields, changes
+    nothing else.
+  - The cash is what the file says came in and went out, each notice adds up to its row in
+    `--balances`, and a printed proposal is accepted as the next entry.
+- 30,000 of those files with one value, key or bracket swapped for a wrong or extreme one. None
+  panicked, and none printed anything but its message when it was refused.
+- A byte-order mark with CR LF, keys repeated through `\u` escapes, `null`s, the statement piped
+  back in, and households named `router`, `event`, `--help` and `Cash in hand`.
+- From another project, a `Notice` that's followed twice or misses entries, with the money at its
+  limit.
+- Other large shapes, each under 3 s for the statement or a report: a chain of 20,000 parts, 5,000
+  households that come and go, and 100,000 moves, sales or payers of one part.
+
+### For the owner to decide
+None of these plainly breaks a rule, but the first five could cost someone real money. They use the
+small building, as above.
+
+1. **The limit on a sale's shares bites in ordinary histories** (the open question in NOTES.md). On
+   2026-04-01, `d` joins the worn-out router for free, and it's replaced and sold for ¥8,000. `d` is
+   billed ¥5,000 like the others, but gets nothing, where TICKET.md's even share is ¥2,000. The order
+   within a day matters too: selling the router for ¥40,000 on 2021-05-01 is refused, unless a
+   replacement of `east` is entered first.
+2. **Money can't be held in advance.** If ¥7,000 is received from each founder toward next month's
+   router, `--balances` proposes paying all ¥21,000 back. A newcomer's payment before its join is
+   refused, since it isn't in the books yet.
+3. **A report of a past day proposes payouts that have since been made.** `d` joins at `east` and pays
+   its ¥11,827, and `a` is paid its ¥4,438 on 2021-06-01. `--balances --on 2021-05-31` still has ¥4,438
+   for `a` under `Pay now`. A second payout is refused, but only when it's entered, and README.md has
+   the treasurer hand over the money first.
+4. **A free swap under warranty wipes out the stakes, if it's entered.** The month-old router is
+   replaced for ¥0. `d` then joins at `router` for ¥0, and not ¥8,852, so the founders get nothing.
+5. **A wrong year in the last entry isn't noticed.** `d`'s join at `east` is typed as 2031-05-01. Its
+   notice says that it owes nothing, and not ¥11,827. Only a later entry would be refused.
+6. **A name can print as a blank.** NOTES.md says that names can't be blank, and one that's just
+   U+200B is refused. But one that's just U+200E, U+00AD or U+3164, which are invisible too, joins at
+   `router` for ¥8,852, and its row in the accounts shows no name. Should those count as blank?
+7. **An "earlier user" may have joined later.** The router is replaced with
+   `"paid_by": {"z": 0, "a": 20000}`. `d` joins at `router`, and then `z` does. It's replaced again, and
+   sold for ¥4. The last yen goes to `z`, though `d` used it, and paid something for it, first.
