@@ -117,16 +117,19 @@ test "Japanese names line up, and a name can't forge a line" with scenarios {
   })
 }
 
-// The small building of helpers.tests, which d joins at east before these events.
-fn after_d_joins(events: [Text]) -> Text {
+// The small building of helpers.tests, with these events.
+fn small_building(events: [Text]) -> Text {
   `{"founded": "2021-04-01", "parts": [`
     + `{"part": "router", "cost": 36000, "life_years": 5}, `
     + `{"part": "east", "upstream": "router", "cost": 9000, "life_years": 10}, `
     + `{"part": "west", "upstream": "router", "cost": 9000, "life_years": 10}], `
     + `"founders": {"a": "east", "b": "east", "c": "west"}, "events": [`
-    + event("join", `"household": "d", "at": "east"`)
-    + events.map(later => ", {later}").join("")
+    + events.join(", ")
     + "]}"
+}
+
+fn after_d_joins(events: [Text]) -> Text {
+  small_building([event("join", `"household": "d", "at": "east"`)] + events)
 }
 
 fn event(kind: Str, fields: Str, date: Str = "2021-04-01") -> Text {
@@ -541,5 +544,68 @@ test "an installation or a founding part can't have sold_for" with scenarios {
     )
     expect run_command("-", input: example.replace(cost, cost + `, "sold_for": 500`))
       == refusal("{place} isn't allowed here")
+  })
+}
+
+fn in_may(kind: Str, fields: Str) -> Text { event(kind, fields, "2021-05-01") }
+
+fn joins(household: Str, at: Str = "east") -> Text {
+  in_may("join", "\"household\": \"{household}\", \"at\": \"{at}\"")
+}
+
+fn leaves(household: Str) -> Text { in_may("leave", "\"household\": \"{household}\"") }
+
+fn d_pays() -> Text { in_may("receive", `"from": {"d": 11827}`) }
+
+// d joins a month after the founding, and pays its whole fee, before these events.
+fn after_d_pays(events: [Text]) -> Text { small_building([joins("d"), d_pays()] + events) }
+
+fn repeats(index: Int, earlier: Int) -> CommandResult {
+  refusal("events[{index}]: it's the same in every field as events[{earlier}]")
+}
+
+test "a receipt that's pasted twice stops the statement and every report" with scenarios {
+  with_tool(() => {
+    command = each("-", "- --balances", "- --balances --on 2021-04-01", "- --household a")
+    expect run_command(command, input: after_d_pays([d_pays()])) == repeats(2, 1)
+  })
+}
+
+test "a copy is refused in any order of fields or names, whatever lies between" with scenarios {
+  with_tool(() => {
+    to_suppliers = in_may("pay_supplier", `"amount": 1000`)
+    in_full = in_may("pay_out", `"to": {"a": 4438}`)
+    cases: List<(List<Text>, Int)> = [
+      ([leaves("b"), d_pays()], 1),
+      ([`{"from": {"d": 11827}, "event": "receive", "date": "2021-05-01"}`], 1),
+      (
+        [
+          in_may("pay_out", `"to": {"a": 100, "b": 200}`),
+          in_may("pay_out", `"to": {"b": 200, "a": 100}`),
+        ],
+        2,
+      ),
+      ([sold_router("8000"), sold_router("8000")], 2),
+      ([new_router(`"cost": 20000`), to_suppliers, to_suppliers], 3),
+      // The books would refuse these two as well, but without pointing to the original.
+      ([in_full, in_full], 2),
+      ([event("leave", `"household": "b"`, "2021-06-01"), d_pays()], 1),
+    ]
+    (events, original) = cases[each(0..cases.size)]
+    expect run_command("-", input: after_d_pays(events)) == repeats(events.size + 1, original)
+  })
+}
+
+test "a copy with any difference still counts, and other kinds of entry may repeat" with scenarios {
+  with_tool(() => {
+    (history, cash) = each(
+      (after_d_pays([d_pays().replace("05-01", "05-02")]), "¥23,654"),
+      (after_d_pays([in_may("receive", `"from": {"d": 11826}`)]), "¥23,653"),
+      (after_d_pays([in_may("receive", `"from": {"d": 11827, "a": 1}`)]), "¥23,655"),
+      (after_d_pays([leaves("d"), joins("d"), leaves("d")]), "¥11,827"),
+      (after_d_pays([new_router(`"cost": 20000`), sold_router("8000")]), "¥19,827"),
+    )
+    rows = balances_of(history)
+    expect rows[rows.size - 1].starts_with("{cash} ")
   })
 }
