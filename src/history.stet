@@ -98,6 +98,9 @@ pub fn read_history(source: [u8]) -> History { json.decode_strict<History>(sourc
 // Passes each entry to `record` with the books just after it, and returns the closing books. The
 // entries aren't kept, since a join's has a refund for every user of every part on its path.
 pub fn History.replay(self, record: fn(Entry, Network)) -> Network {
+  // No money is counted twice because its entry was.
+  claim if succeeds { has_no_copies(@events) }
+
   var network = @found() catch problem { fail Refusal.founding(problem) }
   payments = Map.of(network.accounts(), account => (account.household, account.paid))
   record(:founded(@founded, payments), network)
@@ -108,6 +111,15 @@ pub fn History.replay(self, record: fn(Entry, Network)) -> Network {
   }
 
   network
+}
+
+// No receipt, payout, payment to suppliers or replacement equals an earlier event.
+pub spec fn has_no_copies(events: [Event]) -> Bool {
+  every index, event in events {
+    if event is :receive(_) | :pay_out(_) | :pay_supplier(_) | :replace(_) {
+      every earlier in 0..index { events[earlier] != event }
+    }
+  }
 }
 
 fn History.found(self) -> Network {
