@@ -18,6 +18,7 @@
 12. Money that's received, paid out or paid to suppliers changes no stake, fee, refund or account, and a history without such entries prints a statement that says nothing of cash.
 13. The refunds from a sale add up to its price, in whole yen, and go only to the households that use the part that day.
 14. A sale changes no stake, and so no later joining or moving fee.
+15. The command never accepts a history with two equal receipts, payouts, payments to suppliers or replacements.
 
 ## Other rules
 - A household that leaves gets nothing that day, so those who stay are never billed for it. It keeps its stake in the parts that it paid for, and later newcomers buy that out.
@@ -47,6 +48,7 @@
 - The tree only grows, at its ends. A part can't be moved or removed.
 - An entry is refused if all the money ever paid might then pass 2^63 − 1 yen. For a join, that counts the whole value of its path, and for a move, that of the new parts alone. Money received counts too, on top of the fee or bill that it pays, and so does a sale's price. Money paid out or paid to suppliers doesn't.
 - The command refuses a field that it doesn't know, and prints no statement unless it accepts the whole history.
+- Of several events that would be refused, the command names the first. One that's a copy is refused as a copy, whatever else is wrong with it.
 - A household's balance rises with its refunds and with money received from it, and falls with its fees, its bills and money paid out to it. Only a replacement without `paid_by` bills anyone, or is owed to suppliers.
 - A debt stops nobody from joining, moving or leaving. It stays in the balance after a departure, and later refunds are netted against it.
 - A receipt, a payout or a payment to suppliers is refused if it's out of date order, has an empty list or an amount below ¥1, or names someone who isn't in the books. If several households are at fault, the refusal names one of them.

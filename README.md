@@ -75,6 +75,12 @@ newcomers and every `paid_by`, even for ¥0, and those who have left or never co
 slip, such as `150` for `105`, still makes another household.** Names are kept, printed and looked
 up exactly as typed, and are never merged. The rule doesn't apply to the names of parts.
 
+**An entry that's pasted twice is refused.** That's a `receive`, `pay_out`, `pay_supplier` or
+`replace` that equals an earlier entry in every field, its date included. The order of fields or
+names doesn't matter, nor what lies between the two, and the message gives both positions. Enter two
+real, equal payments on one day as one sum. **A copy with any difference, even a day or a yen, still
+counts.** Other kinds of entry, and calls to the library, may repeat.
+
 Give `-` as the file to read standard input. The exit code is 1 for a mistake in the history, 2 for
 a wrong command line or a file that can't be read, and 3 if the output couldn't be written.
 
@@ -183,10 +189,10 @@ fn main() {
 
 ## What's proved, and what isn't
 
-The rules below are proved of the library, for every call that doesn't panic or hang. A household's
-*stake* in a part is what it has paid toward the present equipment, less its refunds from fees and
-its portion of the value that's lost. Money *can be counted* while all that's ever been paid stays
-below 2^63 yen, and a life can be if it ends by the year 9999.
+The rules below are proved for every call that doesn't panic or hang, and all but the last group are
+about the library. A household's *stake* in a part is what it has paid toward the present equipment,
+less its refunds from fees and its portion of the value that's lost. Money *can be counted* while
+all that's ever been paid stays below 2^63 yen, and a life can be if it ends by the year 9999.
 
 **Fees**
 - A joining fee is the sum of one charge for each part on the newcomer's path, and nothing else.
@@ -273,6 +279,11 @@ below 2^63 yen, and a life can be if it ends by the year 9999.
   last `follow`. No amount is ¥0. That each entry has its own row, with the right date, words and
   amount, is only tested.
 
+**The command**
+- It never accepts a history with two equal receipts, payouts, payments to suppliers or
+  replacements. When it refuses an entry as a copy, the two that it finds are equal, and of one of
+  those kinds.
+
 The rest is only tested:
 
 - A slow model, run on generated trees and histories, checks the proportions in which a fee is
@@ -281,10 +292,10 @@ The rest is only tested:
 - Examples and generated histories check which names look alike, and which don't.
 - Generated histories check the limit in NOTES.md on how far the odd yen set two neighbors apart,
   and an example reaches it.
-- The proofs stop at the library. Examples check that the command reads the file, passes it on and
-  prints the statement and the reports, with and without `--on`. test/large.py checks the rules,
-  values and numbers of users on the statement of a 40-floor building with 1,800 events, and that
-  both reports agree with it.
+- Examples check that the command reads the file, passes it on and prints the statement and the
+  reports, with and without `--on`. test/large.py checks the rules, values and numbers of users on
+  the statement of a 40-floor building with 1,800 events, and that both reports agree with it.
+- test/many_receipts.py checks that looking for a copy among 100,000 receipts is quick.
 - test/package.sh adds the library to an empty project, and runs the demo and the command there.
 
 That the library doesn't panic isn't proved: its indexes, sums and preconditions are checked at run

@@ -5,6 +5,7 @@ import cabling {
 }
 import json { Json }
 import time { Date }
+import ./repeats { Repeat, first_repeat, has_no_copies }
 
 // `founders` gives the part that each founding household plugs into.
 pub data History is Json {
@@ -81,13 +82,15 @@ pub type Entry =
   | paid_out(Date, Amounts)
   | paid_supplier(PaySupplier)
 
-pub type Refusal = founding(Problem) | event(index: Int, Problem)
+pub type Refusal = founding(Problem) | event(index: Int, Problem) | repeated(Repeat)
 
 Refusal is Shown {
   fn text(self) -> Text {
     match self {
       :founding(problem) => "at the founding: {problem}"
       :event(index, problem) => "events[{index}]: {problem}"
+      :repeated(repeat) =>
+        "events[{repeat.index}]: it's the same in every field as events[{repeat.original}]"
     }
   }
 }
@@ -100,26 +103,23 @@ pub fn read_history(source: [u8]) -> History { json.decode_strict<History>(sourc
 pub fn History.replay(self, record: fn(Entry, Network)) -> Network {
   // No money is counted twice because its entry was.
   claim if succeeds { has_no_copies(@events) }
+  claim if fails :repeated(repeat) { repeat.is_in(@events) }
 
   var network = @found() catch problem { fail Refusal.founding(problem) }
   payments = Map.of(network.accounts(), account => (account.household, account.paid))
   record(:founded(@founded, payments), network)
 
+  repeat = first_repeat(@events)
   for index, event in @events {
+    invariant if repeat is some(found) { index <= found.index }
+
+    // An earlier mistake is reported first. The books might refuse a copy too, but less helpfully.
+    if repeat is some(found) and found.index == index { fail Refusal.repeated(found) }
     entry = enter(edit network, event) catch problem { fail Refusal.event(index, problem) }
     record(entry, network)
   }
 
   network
-}
-
-// No receipt, payout, payment to suppliers or replacement equals an earlier event.
-pub spec fn has_no_copies(events: [Event]) -> Bool {
-  every index, event in events {
-    if event is :receive(_) | :pay_out(_) | :pay_supplier(_) | :replace(_) {
-      every earlier in 0..index { events[earlier] != event }
-    }
-  }
 }
 
 fn History.found(self) -> Network {

@@ -75,3 +75,25 @@ test "a file with a bad value or a misspelled field is refused" {
   )
   expect read_history(hub_with(c_joins).replace(right, wrong)) fails json.Error { .. }
 }
+
+const new_hub =
+  `{"date": "2021-03-01", "event": "replace", "part": "hub", "cost": 50, "life_years": 5, `
+    + `"paid_by": {"a": 20, "b": 30}}`
+
+test "a replacement is a copy if it lists the same payers, in any order" {
+  reordered = new_hub.replace(`"a": 20, "b": 30`, `"b": 30, "a": 20`)
+  expect read_history(hub_with("{new_hub},{reordered}")).replay((_, _) => {}) fails :repeated(
+    Repeat { index: 1, original: 0 }
+  )
+
+  other = new_hub.replace(`"a": 20, "b": 30`, each(`"a": 30, "b": 20`, `"a": 20, "b": 30, "z": 0`))
+  expect read_history(hub_with("{new_hub},{other}")).replay((_, _) => {}) succeeds
+}
+
+test "of a copy and another mistake, the earlier is reported" {
+  copy_first = read_history(hub_with("{new_hub},{new_hub},{c_joins},{new_hub}"))
+  expect copy_first.replay((_, _) => {}) fails :repeated(Repeat { index: 1, original: 0 })
+
+  copy_last = read_history(hub_with("{new_hub},{c_joins},{new_hub}"))
+  expect copy_last.replay((_, _) => {}) fails :event(1, :out_of_order(_))
+}

@@ -16,7 +16,7 @@ printf '103 pays ¥12004\n101 gets ¥6002\n102 gets ¥6002\n' | diff - demo.txt
 
 # The command makes every kind of entry and reads every result, so this fails if anything that a
 # caller needs is private.
-for module in main history layout reports statement; do adopt "src/$module.stet" "src/$module.stet"; done
+for module in main history layout repeats reports statement; do adopt "src/$module.stet" "src/$module.stet"; done
 stet needs --fix
 stet run src/main.stet -- - < "$project/examples/sakura-heights.json" > statement.txt
 diff "$project/examples/sakura-heights.txt" statement.txt
