@@ -609,3 +609,61 @@ test "a copy with any difference still counts, and other kinds of entry may repe
     expect rows[rows.size - 1].starts_with("{cash} ")
   })
 }
+
+fn a_is_paid() -> Text { event("pay_out", `"to": {"a": 4438}`, "2021-06-01") }
+
+const no_proposal = "\nNo payout is proposed, since the history has later entries.\n"
+
+test "no payout is proposed if any entry comes after the report's day" with scenarios {
+  with_tool(() => {
+    history = after_d_pays([each(a_is_paid(), event("leave", `"household": "c"`, "2021-06-01"))])
+    command = "- --balances --on 2021-05-31" + each("", " --minimum 3000")
+    report = """
+      Balances on 2021-05-31
+
+        Household  Owes  Is owed
+        a            ¥0   ¥4,438
+        b            ¥0   ¥4,439
+        c            ¥0   ¥2,950
+
+        Total                Amount
+        Cash in hand        ¥11,827
+        Owed by households       ¥0
+        Owed to households  ¥11,827
+        Owed to suppliers        ¥0
+
+      """
+    expect run_command(command, input: history) == CommandResult { stdout: report + no_proposal }
+  })
+}
+
+test "a payout is proposed from the day of the last entry on" with scenarios {
+  with_tool(() => {
+    command = "- --balances" + each("", " --on 2021-06-01", " --on 2022-01-01")
+    expect run_command(command, input: after_d_pays([a_is_paid()])).stdout.ends_with("""
+        Household  Owes  Is owed  Pay now
+        b            ¥0   ¥4,439   ¥4,439
+        c            ¥0   ¥2,950   ¥2,950
+
+        Total               Amount
+        Cash in hand        ¥7,389
+        Owed by households      ¥0
+        Owed to households  ¥7,389
+        Owed to suppliers       ¥0
+        Pay now             ¥7,389
+
+      """)
+  })
+}
+
+test "a past day's notice says nothing of later entries" with scenarios {
+  with_tool(() => {
+    expect notice_of(after_d_pays([a_is_paid()]), "a --on 2021-05-31") == """
+      On 2021-05-31, a is owed ¥4,438
+
+        Date        Entry            Amount  Balance
+        2021-05-01  d joins at east  ¥4,438   ¥4,438
+
+      """
+  })
+}
