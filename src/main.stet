@@ -3,7 +3,7 @@
 // latecomers FILE --household NAME [--on DATE]
 //
 // Prints nothing on standard output unless the whole history is accepted.
-import cabling { Name, Yen }
+import cabling { Name, Network, Yen }
 import cli
 import io
 import system
@@ -26,6 +26,15 @@ data Options {
 
 Options is cli.Cli {
   file as "FILE", minimum as "--minimum YEN", household as "--household NAME", on as "--on DATE"
+}
+
+// A payout is only ever proposed from the closing books of the whole history that was read.
+claim before Network.proposed_payout(books, _) {
+  any read_history(_) returned whole {
+    any History.replay(replayed, _) returned closing {
+      identical(replayed, whole) and identical(closing, books)
+    }
+  }
 }
 
 fn main() -> u8 {
