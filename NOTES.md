@@ -19,6 +19,7 @@
 13. The refunds from a sale add up to its price, in whole yen, and go only to the households that use the part that day.
 14. A sale changes no stake, and so no later joining or moving fee.
 15. The command never accepts a history with two equal receipts, payouts, payments to suppliers or replacements.
+16. A payout is only ever proposed from the whole history, never from part of it.
 
 ## Other rules
 - A household that leaves gets nothing that day, so those who stay are never billed for it. It keeps its stake in the parts that it paid for, and later newcomers buy that out.

@@ -106,6 +106,10 @@ received either. Each share of it raises a balance, and a notice nets it with th
 The whole history has to be accepted, even with `--on`. The exit code is 2 for both reports at once,
 an option without its report, a date before the founding, or a name that isn't in the books by then.
 
+If any entry is dated after the report's day, `--balances` proposes no payout, since that money may
+have been paid already. It leaves out the `Pay now` column and total, and ends with a line that says
+so. `--minimum` then changes nothing.
+
 ### From a join to its payout
 
 Start with a copy of the example, history.json, that has only its first event, in which 305 joins.
@@ -283,6 +287,8 @@ all that's ever been paid stays below 2^63 yen, and a life can be if it ends by 
 - It never accepts a history with two equal receipts, payouts, payments to suppliers or
   replacements. When it refuses an entry as a copy, the two that it finds are equal, and of one of
   those kinds.
+- It only ever asks for a proposal from the closing books of the whole history that it read. When
+  `Pay now` is printed, and with what figures, is only tested.
 
 The rest is only tested:
 

@@ -283,13 +283,12 @@ test "the balances after a replacement, which is billed unless it has paid_by" w
 
 test "the minimum is for households that are connected on the report's date" with scenarios {
   with_tool(() => {
-    history = after_d_joins([
-      event("receive", `"from": {"d": 8000}`),
-      event("leave", `"household": "c"`, "2021-05-01"),
-    ])
+    receipt = event("receive", `"from": {"d": 8000}`)
+    connected = after_d_joins([receipt])
+    expect balances_of(connected, "--minimum 3000 --on 2021-04-30")[2] == "c ¥0 ¥3,000 ¥3,000"
+    expect balances_of(connected, "--minimum 3001 --on 2021-04-30")[2] == "c ¥0 ¥3,000 ¥0"
 
-    expect balances_of(history, "--minimum 3000 --on 2021-04-30")[2] == "c ¥0 ¥3,000 ¥3,000"
-    expect balances_of(history, "--minimum 3001 --on 2021-04-30")[2] == "c ¥0 ¥3,000 ¥0"
+    history = after_d_joins([receipt, leaves("c")])
     expect balances_of(history, "--minimum 3001 --on 2021-05-01")[2] == "c ¥0 ¥3,000 ¥3,000"
     expect balances_of(history, "--minimum 3001")[2] == "c ¥0 ¥3,000 ¥3,000"
   })
@@ -316,7 +315,8 @@ test "the balances bear the date that was asked for, and may have no households"
         Owed by households      ¥0
         Owed to households      ¥0
         Owed to suppliers       ¥0
-        Pay now                 ¥0
+
+      No payout is proposed, since the history has later entries.
 
       """
   })
@@ -612,8 +612,6 @@ test "a copy with any difference still counts, and other kinds of entry may repe
 
 fn a_is_paid() -> Text { event("pay_out", `"to": {"a": 4438}`, "2021-06-01") }
 
-const no_proposal = "\nNo payout is proposed, since the history has later entries.\n"
-
 test "no payout is proposed if any entry comes after the report's day" with scenarios {
   with_tool(() => {
     history = after_d_pays([each(a_is_paid(), event("leave", `"household": "c"`, "2021-06-01"))])
@@ -632,8 +630,10 @@ test "no payout is proposed if any entry comes after the report's day" with scen
         Owed to households  ¥11,827
         Owed to suppliers        ¥0
 
+      No payout is proposed, since the history has later entries.
+
       """
-    expect run_command(command, input: history) == CommandResult { stdout: report + no_proposal }
+    expect run_command(command, input: history) == CommandResult { stdout: report }
   })
 }
 

@@ -1,5 +1,5 @@
 // The treasurer's reports. Each is as of the end of the day `on`, or else of the last entry.
-import cabling { Name, Notice, Yen }
+import cabling { Amounts, Name, Network, Notice, Yen }
 import time { Date }
 import ./history { Entry, History }
 import ./layout { cells, columns, heading, total, yen }
@@ -16,27 +16,41 @@ NoReport is Shown {
   }
 }
 
+// Only the whole history gets a proposal, since a later entry may have paid or spent the money.
 pub fn balances(history: History, on: Date?, minimum: Yen) -> Text {
-  network = as_of(history, on).replay((_, _) => {})
-  figures = network.balances()
-  payout = network.proposed_payout(minimum)
-  rows = figures.by_household.map((household, balance) => cells([
-    household,
-    yen(max(-balance, 0)),
-    yen(max(balance, 0)),
-    yen(payout.get(household) else 0),
-  ]))
+  so_far = as_of(history, on)
+  if so_far.events.size < history.events.size {
+    return balance_tables(so_far.replay((_, _) => {}), on, payout: none)
+      + "\nNo payout is proposed, since the history has later entries.\n"
+  }
 
-  totals = [
+  network = history.replay((_, _) => {})
+  balance_tables(network, on, network.proposed_payout(minimum))
+}
+
+fn balance_tables(network: Network, on: Date?, payout: Amounts?) -> Text {
+  figures = network.balances()
+  rows = figures.by_household.map((household, balance) => {
+    var row = cells([household, yen(max(-balance, 0)), yen(max(balance, 0))])
+    if payout is some(amounts) { row.push(yen(amounts.get(household) else 0)) }
+    row
+  })
+
+  var titles: List<Str> = ["Household", "Owes", "Is owed"]
+  var totals: List<List<Text>> = [
     cells(["Cash in hand", yen(figures.cash_in_hand)]),
     cells(["Owed by households", yen(figures.owed_by_households)]),
     cells(["Owed to households", yen(figures.owed_to_households)]),
     cells(["Owed to suppliers", yen(figures.owed_to_suppliers)]),
-    cells(["Pay now", total(payout)]),
   ]
 
+  if payout is some(amounts) {
+    titles.push("Pay now")
+    totals.push(cells(["Pay now", total(amounts)]))
+  }
+
   heading("Balances on {on else network.today}")
-    + columns(["Household", "Owes", "Is owed", "Pay now"], rows)
+    + columns(titles, rows)
     + columns(["Total", "Amount"], totals)
 }
 
