@@ -667,3 +667,26 @@ test "a past day's notice says nothing of later entries" with scenarios {
       """
   })
 }
+
+test "a household can't come back, or pay, under another dash" with scenarios {
+  with_tool(() => {
+    dash =
+      each("\u{30fc}\u{2010}\u{2011}\u{2012}\u{2013}\u{2014}\u{2015}\u{2212}\u{ff70}".char_list())
+    name = "2{dash}1"
+    payment = new_router(`"cost": 20000, "paid_by": {"a": 20000, "WHO": 0}`.replace("WHO", name))
+    history = small_building([joins("2-1"), leaves("2-1"), each(joins(name), payment)])
+    expect run_command("-", input: history) == refusal(
+      "events[2]: the names \"2-1\" and \"{name}\" differ only in width, case, dashes, spaces or "
+        + "invisible characters"
+    )
+  })
+}
+
+test "a dash isn't dropped, and the kanji for one isn't a dash" with scenarios {
+  with_tool(() => {
+    names = ["2-1", "21", "2--1", "2\u{4e00}1", "\u{30fc}"]
+    run = run_command("-", input: small_building(names.map(name => joins(name))))
+    accounts = run.stdout.lines().last_items(names.size).map(row => "{row.trim().cut(' ').0}")
+    expect run.exit_code == 0 and accounts.join(" ") == names.join(" ")
+  })
+}
