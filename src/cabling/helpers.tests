@@ -13,6 +13,10 @@ pub fn bought(cost: Yen, date: Str, life: Years) -> Equipment {
 
 pub fn amounts(pairs: [(Name, Yen)]) -> Amounts { Map.of_pairs(pairs) }
 
+pub fn all_chars() -> List<Char> {
+  List.filled_by(0x11_0000, code => u32(code)).filter_map(code => Char.of(code))
+}
+
 pub const opening_day = Date { year: 2021, month: 4, day: 1 }
 
 // a and b are on the east switch, and c is on the west one. Both hang off the router.

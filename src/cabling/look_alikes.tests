@@ -71,19 +71,20 @@ test "a name is looked up as it was typed, and a part's may look like any other"
 // Two of these look alike just when they have the same `who` and different styles.
 data Typed { who: Who, style: Style }
 type Who = sato | ito | kato | mori
-type Style = plain | capitals | wide | spaced | invisible
+type Style = plain | capitals | wide | spaced | invisible | long_dash
 
 type Few = List<Typed> where it.size <= 3
 type Step = join(Typed) | leave(Typed) | replace(payers: Few) | install(payers: Few)
 
 fn Typed.name(self) -> Name {
-  name = @who.name
+  name = "{@who.name}-1"
   match @style {
     :plain => name
     :capitals => name.upper_ascii()
     :wide => name.replace("o", "ｏ")
     :spaced => "{name} "
     :invisible => "\u{2060}{name}"
+    :long_dash => name.replace("-", "\u{30fc}")
   }
 }
 

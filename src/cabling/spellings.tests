@@ -1,3 +1,5 @@
+import ./helpers { all_chars }
+
 test "width, case, whitespace and invisible characters don't change a name's look" {
   (name, other) = each(
     ("105", "１０５"),
@@ -33,4 +35,22 @@ test "any other difference does" {
     ("Rene", "René"),
   )
   expect look_of(name) != look_of(other)
+}
+
+test "in all of Unicode, just what normalizes to a dash looks like a hyphen" {
+  dashes = [
+    "-",
+    "\u{2010}",
+    "\u{2011}",
+    "\u{2012}",
+    "\u{2013}",
+    "\u{2014}",
+    "\u{2015}",
+    "\u{2212}",
+    "\u{30fc}",
+  ]
+  hyphenated = look_of("2-1")
+  chars = all_chars()
+  expect chars.filter(char => look_of("2{char}1") == hyphenated)
+    == chars.filter(char => dashes.has(unicode.nfkc("{char}")))
 }
