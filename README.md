@@ -69,11 +69,13 @@ its shares, but it has to top up any share that has risen because others have le
 
 Spell each household's name the same way throughout. Two names *look alike* if they differ, but are
 the same after Unicode's NFKC normalization and case folding, with all whitespace and invisible
-(default ignorable) characters removed, as `105`, `１０５` and `1 05` are. A founding or an entry that
-would put two such names in the books is refused, and the message gives both. That covers founders,
-newcomers and every `paid_by`, even for ¥0, and those who have left or never connected. **Any other
-slip, such as `150` for `105`, still makes another household.** Names are kept, printed and looked
-up exactly as typed, and are never merged. The rule doesn't apply to the names of parts.
+(default ignorable) characters removed and every dash counted as `-`. So `105`, `１０５` and `1 05`
+look alike, and so do `2-1` and `2ー1`, but not `21`. The dashes are U+2010 to U+2015, U+2212, U+30FC
+and anything that normalizes to one of them. A founding or an entry that would put two such names in
+the books is refused, and the message gives both. That covers founders, newcomers and every
+`paid_by`, even for ¥0, and those who have left or never connected. **Any other slip, such as `150`
+for `105`, still makes another household.** Names are kept, printed and looked up exactly as typed,
+and are never merged. The rule doesn't apply to the names of parts.
 
 **An entry that's pasted twice is refused.** That's a `receive`, `pay_out`, `pay_supplier` or
 `replace` that equals an earlier entry in every field, its date included. The order of fields or

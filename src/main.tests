@@ -36,7 +36,7 @@ test "a history in which 105's cable is paid for under another spelling is refus
   with_tool(() => {
     payer = each("１０５", "105 ", "105\u{3000}", "105\u{200b}")
     expect run_command("-", input: example.replace(`"105": 8000`, "\"{payer}\": 8000")) == refusal(
-      "events[4]: the names \"{payer}\" and \"105\" differ only in width, case, spaces or "
+      "events[4]: the names \"{payer}\" and \"105\" differ only in width, case, dashes, spaces or "
         + "invisible characters"
     )
   })

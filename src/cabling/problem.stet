@@ -35,8 +35,8 @@ Problem is Shown {
       :not_connected(household) => "{household} isn't connected"
       :already_there(household, part) => "{household} is already plugged into {part}"
       :names_look_alike(known, new) =>
-        "the names \"{known}\" and \"{new}\" differ only in width, case, spaces or invisible "
-          + "characters"
+        "the names \"{known}\" and \"{new}\" differ only in width, case, dashes, spaces or "
+          + "invisible characters"
       :life_too_long(part) => "the life of {part} would end after the year 9999"
       :nobody_to_pay(part) => "nobody uses {part}, so paid_by has to say who paid for it"
       :payments_dont_add_up(part) => "the payments for {part} don't add up to its cost"
