@@ -340,6 +340,7 @@ test "a report that makes no sense exits with 2, and isn't printed" with scenari
       ("--household 105 --on 2026-04-30", "no household named 105 is in the books on 2026-04-30"),
       ("--household １０５", "no household named １０５ is in the books on 2026-09-15"),
       ("--household 101 --on 2021-03-31", "--on is before the founding, on 2021-04-01"),
+      ("--household \u{200e}", "can't be blank"),
       ("--minimum 0", "--minimum needs --balances"),
       ("--balances --minimum -1", "--minimum"),
       ("--balances --on 2023-02-29", "--on"),
@@ -688,5 +689,28 @@ test "a dash isn't dropped, and the kanji for one isn't a dash" with scenarios {
     run = run_command("-", input: small_building(names.map(name => joins(name))))
     accounts = run.stdout.lines().last_items(names.size).map(row => "{row.trim().cut(' ').0}")
     expect run.exit_code == 0 and accounts.join(" ") == names.join(" ")
+  })
+}
+
+test "an invisible name is refused wherever an empty one is" with scenarios {
+  with_tool(() => {
+    blank = each("\u{200e}", "\u{ad}", "\u{3164}", "\u{200e} \u{ad}")
+    history = each(
+      small_building([]).replace(`"c"`, `"WHO"`),
+      small_building([joins("WHO")]),
+      small_building([new_router(`"cost": 20000, "paid_by": {"a": 20000, "WHO": 0}`)]),
+      small_building([
+        in_may("install", `"part": "WHO", "upstream": "east", "cost": 0, "life_years": 5`),
+      ]),
+    )
+    run = run_command("-", input: history.replace("WHO", blank))
+    expect run.exit_code == 1 and run.stdout == "" and run.stderr.contains("can't be blank")
+  })
+}
+
+test "a visible name may have an invisible character" with scenarios {
+  with_tool(() => {
+    run = run_command("-", input: small_building([joins("d\u{200e}")]))
+    expect run.exit_code == 0 and run.stdout.contains(" joins at east for ¥11,827\n")
   })
 }
