@@ -11,7 +11,7 @@
 5. Fully depreciated equipment costs nothing.
 6. An entry that's refused changes nobody's account or balance, nor the cash.
 7. A refund from a fee goes only to someone who holds a stake in a part on the newcomer's path.
-8. The books never have two households whose names look alike, as README.md defines that.
+8. The books never hold a blank name, or two households whose names look alike, as README.md defines those.
 9. A move never charges or refunds anyone for a part that the mover was already using. For the parts that are new to it, a mover is a newcomer in all these rules, so its fee too equals the refunds it funds, in whole yen.
 10. Cash in hand is never negative. With what households owe, it always equals what households and suppliers are owed.
 11. Nobody is ever paid out more than they really put in: the money received from them, plus what they paid directly.
@@ -44,7 +44,7 @@
 - Entries on the same day take effect in the order given. One that's dated before the previous entry is refused, since it would change fees that are already settled.
 - A life is a whole number of years, at least 1, and has to end by the year 9999. One that begins on February 29 ends on February 28 in a common year.
 - Names are normalized again once their whitespace and invisible characters are removed, so `コ゛トウ`, typed with a separate voicing mark, looks like `ゴトウ`. Case folding is Unicode's full one, so `Strauß` looks like `STRAUSS`.
-- Names can't be blank. A new family in an old flat needs a new name, or it inherits the old one's stakes.
+- A new family in an old flat needs a new name, or it inherits the old one's stakes.
 - `account` gives an empty account for a name that the books have never seen.
 - The tree only grows, at its ends. A part can't be moved or removed.
 - An entry is refused if all the money ever paid might then pass 2^63 − 1 yen. For a join, that counts the whole value of its path, and for a move, that of the new parts alone. Money received counts too, on top of the fee or bill that it pays, and so does a sale's price. Money paid out or paid to suppliers doesn't.

@@ -67,6 +67,9 @@ it stops using, for later newcomers to buy out. Use `leave` only when it really 
 then joins again, even on the same day, it's a newcomer to its whole path. Its stakes count toward
 its shares, but it has to top up any share that has risen because others have left.
 
+A household's or a part's name is refused as *blank* if it has nothing but whitespace and invisible
+(default ignorable) characters.
+
 Spell each household's name the same way throughout. Two names *look alike* if they differ, but are
 the same after Unicode's NFKC normalization and case folding, with all whitespace and invisible
 (default ignorable) characters removed and every dash counted as `-`. So `105`, `１０５` and `1 05`
@@ -170,6 +173,9 @@ Callers import cabling.stet, whose `Network` has `found`, `join`, `move`, `leave
 `balance_of`, `balances` and `proposed_payout`. For one household's notice, make a `Notice`, call
 its `follow` after every entry, and read its `lines`. `replace` takes an optional `sold_for` after
 the purchase, and returns a `Replacement`, which has the `payments` and the sale's `refunds`.
+
+A `Name` can't be blank. Check text from outside with `Name.of`, which returns none for a blank
+one, since passing that straight to the library panics.
 
 The code is in src/cabling/, and uses no files, clock or network. In a project of your own, run
 `stet add THIS_FOLDER sakura/cabling`, with any scope in place of `sakura`, and write

@@ -1,7 +1,15 @@
 // Whole yen, and how to divide them without losing one.
+import unicode
 
 pub type Yen = Int where it >= 0
-pub type Name = Text where not it.is_blank(), "can't be blank"
+pub type Name = Text where has_visible_char(it), "can't be blank"
+
+// `Str.is_blank` won't do, since it takes most invisible characters for text.
+fn has_visible_char(text: Str) -> Bool { text.chars.any(char => is_visible(char)) }
+
+pub fn is_visible(char: Char) -> Bool {
+  not char.is_space() and not unicode.is_default_ignorable(char)
+}
 
 // An amount for each household.
 pub type Amounts = Map<Name, Yen>

@@ -1,7 +1,7 @@
 // Tells a new household from another spelling of one that's already in the books.
 import unicode
 import ./households { Households }
-import ./money { Name }
+import ./money { Name, is_visible }
 import ./problem { Problem }
 
 // The names in the books. They're kept by their look, so that a new one needn't be compared with
@@ -78,8 +78,9 @@ pub spec fn look_alike(name: Name, other: Name) -> Bool {
 fn look_of(name: Name) -> Text {
   var visible = ""
   for char in unicode.fold_full(unicode.nfkc(name)).chars {
-    if char.is_space() or unicode.is_default_ignorable(char) { continue }
-    visible.push_char(if is_dash(char) { '-' } else { char })
+    if is_visible(char) {
+      visible.push_char(if is_dash(char) { '-' } else { char })
+    }
   }
 
   // Folding or a removal can leave a letter next to a mark that it should be joined with.
