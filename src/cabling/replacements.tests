@@ -1,6 +1,6 @@
 // Replacements whose old equipment is sold.
-import ./helpers { after_d_joins, amounts, day, opening_day }
-import ./money { Yen }
+import ./helpers { after_d_joins, amounts, day, opening_day, small_building }
+import ./money { Name, Yen }
 import ./network { Network, Replacement }
 import ./purchase { Purchase }
 
@@ -84,4 +84,15 @@ test "after the highest price, buying everyone out returns just what they put in
   _ = network.join(opening_day, "e", "east")
   _ = network.join(opening_day, "f", "west")
   for account in network.accounts()[..4] { expect account.refunded == account.paid }
+}
+
+test "being listed for ¥0 opens an account, but gives no place for the odd yen" {
+  (from_z, last) = each((Yen(0), Name("d")), (Yen(1), Name("z")))
+  var network = small_building()
+  date = day("2021-05-01")
+  paid_by = amounts([("z", from_z), ("a", 20_000 - from_z)])
+  _ = network.replace(date, "router", Purchase { ..new_router, paid_by })
+  for newcomer in ["d", "z"] { _ = network.join(date, newcomer, "router") }
+  expect sell_router(edit network, 4).refunds == amounts([("a", 1), ("b", 1), ("c", 1), (last, 1)])
+  expect network.accounts().map(account => account.household) == ["a", "b", "c", "z", "d"]
 }
