@@ -146,8 +146,11 @@ fn Model.buy(edit self, part: Int, order: Order, is_billed: Bool = false) -> Map
   var payments = Map<Text, Int>()
   for edit stake in @parts[part].stakes { stake.yen = 0 }
   for at, who in payers {
-    seat = @seat(who, part)
-    @parts[part].stakes[seat].yen = amounts[at]
+    if amounts[at] > 0 {
+      seat = @seat(who, part)
+      @parts[part].stakes[seat].yen = amounts[at]
+    }
+
     @account(who).paid += amounts[at]
     if is_billed {
       @account(who).balance -= amounts[at]
@@ -580,4 +583,26 @@ test "after an equal founding, households that join on one day bear the same cos
     account = network.account(earlier)
     expect 0 <= account.paid - account.refunded - network.account("z").paid <= 2
   }
+}
+
+type Listing = at_founding | at_replacement | at_installation
+
+test "the odd yen match the model, whoever was listed for ¥0" (listed: List<Who>) {
+  var payers = Map.of(listed, who => (who, u32(0)))
+  payers[:a] = 10_007
+  order = Order { bill: :listed(payers), life: 3 }
+  listing = each(Listing.all)
+  part: u8 = if listing is :at_installation { 3 } else { 0 }
+  var all = List<Step>()
+  if listing is :at_replacement { all.push(:replace(0, order)) }
+  if listing is :at_installation { all.push(:install(0, order)) }
+
+  // Everyone joins, and then they split bills of a few yen, which show their order.
+  for who in Who.all { all.push(:join(who, part)) }
+  for cost in 1..6 {
+    all.push(:replace(part, Order { bill: :split(u32(cost)), life: 1 }))
+  }
+
+  first = if listing is :at_founding { order.bill } else { Bill.split(0) }
+  compare_history(small_building([first, :split(0), :split(0)]), all)
 }

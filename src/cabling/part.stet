@@ -11,6 +11,8 @@ pub type Part {
 } where equipment.installed <= valued_on
   claim total_stake(@holdings) == @equipment.value_on(@valued_on)
 
+// In the order that households first used the part or paid something for it, which breaks every
+// tie.
 type Holdings = Map<Name, Holding>
 
 // `paid` and `refunded` are totals since the network began, so they outlast a replacement. A sale
@@ -99,6 +101,9 @@ pub fn Part.new(equipment: Equipment, users: [Name], payments: Amounts) -> Part 
   claim result.is_owned_by(payments)
   claim every name: Name { result.is_used_by(name) == users.has(name) }
   claim if users.all_distinct(name => name) { result.user_count() == users.size }
+  claim every name: Name {
+    result.holdings.has(name) == (users.has(name) or amount_for(payments, name) > 0)
+  }
 
   var holdings = Holdings()
   for done, user in users {
@@ -133,6 +138,7 @@ pub fn Part.replace(edit self, equipment: Equipment, payments: Amounts, refunds:
   claim @is_owned_by(payments)
   claim @user_count() == (old self).user_count()
   claim every name: Name { @is_used_by(name) == (old self).is_used_by(name) }
+  claim has_placed_payers(@holdings, old @holdings, payments)
 
   write_down(edit @holdings, 0)
   fund(edit @holdings, payments)
@@ -358,6 +364,18 @@ pub proof fn admitting_keeps_sunk_costs(
 spec fn has_same_users(holdings: Holdings, earlier: Holdings) -> Bool {
   every name: Name {
     holding_of(holdings, name).is_user == holding_of(earlier, name).is_user
+  }
+}
+
+// Everyone keeps their place in the order, and just those who paid something gain one.
+spec fn has_placed_payers(holdings: Holdings, earlier: Holdings, payments: Amounts) -> Bool {
+  opaque
+  every name: Name {
+    if earlier.has(name) {
+      holdings.position(name) == earlier.position(name)
+    } else {
+      holdings.has(name) == (amount_for(payments, name) > 0)
+    }
   }
 }
 
