@@ -36,7 +36,7 @@
 - A move is refused if it's out of date order, the household isn't connected, the part is unknown, or the household is plugged into that very part.
 - A part's value and a newcomer's share of it are both rounded down, so earlier users keep the odd yen.
 - The odd yen add up. Take two neighbors who were founders at the same part, have never left or moved, and have shared every purchase equally. For each part on their path, their net costs can differ by a yen for each time that it was bought, and a yen for each join or move that gave it a new user, and no more. Neighbors who came at different times have no such limit.
-- Any other amount is divided by largest remainder. A tie goes to whoever first used or paid for the part.
+- Any other amount is divided by largest remainder. A tie goes to whoever first used or paid for the part. Being listed for ¥0 in `paid_by` gives no place in that order, and takes none away, but it opens an account.
 - Within each of the two groups that a fee refunds, it's divided in proportion to what each is owed.
 - A user who holds less than an equal share isn't billed for the difference when someone joins, moves or leaves.
 - A stake that a newcomer already has counts toward their share, so a household that returns, moves back or bought its own cable doesn't pay twice. If it's less than a share, they pay the difference. If it's more than a share, later newcomers refund the rest.

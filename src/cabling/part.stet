@@ -400,7 +400,11 @@ fn fund(edit holdings: Holdings, payments: Amounts) {
       == holding_of(old holdings, name).stake + amount_for(payments, name)
   }
 
-  for household, amount in payments { holdings.get_or_insert(household, Holding {}).pay_in(amount) }
+  claim has_placed_payers(holdings, old holdings, payments)
+
+  for household, amount in payments {
+    if amount > 0 { holdings.get_or_insert(household, Holding {}).pay_in(amount) }
+  }
 }
 
 // Unlike a fee's refunds, these come out of no stake.
