@@ -117,6 +117,7 @@ pub fn Network.found(date: Date, new_parts: [NewPart], founders: [Connection]) -
     invariant has_right_users(parts, founding, tree)
     invariant all_have_accounts(parts, households)
     invariant every name: Name { total_sunk(parts, name, date) == 0 }
+    invariant every name: Name { total_refunded(parts, name) == 0 }
     invariant turnover == new_parts[..done].sum(earlier => earlier.purchase.cost)
     invariant every _, part in parts { part.valued_on == date }
     invariant every _, part in parts { part.has_no_past() }
@@ -125,6 +126,14 @@ pub fn Network.found(date: Date, new_parts: [NewPart], founders: [Connection]) -
     }
 
     its_users = users.get(new_part.name) else []
+    prove every founder in founders {
+      if tree.leads_through(founder.at, new_part.name) { its_users.has(founder.household) }
+    }
+
+    prove if its_users.is_empty() {
+      founders.count(founder => tree.leads_through(founder.at, new_part.name)) == 0
+    }
+
     equipment = new_part.purchase.equipment(new_part.name, date)
     payments = new_part.purchase.payments(new_part.name, its_users)
     check_room(turnover, equipment.cost)
@@ -141,6 +150,12 @@ pub fn Network.found(date: Date, new_parts: [NewPart], founders: [Connection]) -
   }
 
   var spellings = Spellings.new()
+  prove every name: Name { not spellings.has(name) }
+  prove every name: Name {
+    households.keys().has(name) == is_named(name, new_parts, founders)
+  }
+
+  prove if can_name_all(new_parts, founders) { spellings.can_add(households.keys()) }
   spellings.check(households.keys())
   spellings.add(households.keys())
   Network { tree, parts, households, spellings, cash_book: CashBook.new(), today: date, turnover }
@@ -412,8 +427,14 @@ pub fn Network.replace(
   }
 
   prove covers_refunds(@parts, date)
+  prove every household: Name {
+    @parts[name].is_used_by(household) == (old @parts)[name].is_used_by(household)
+  }
+
+  prove has_right_users(@parts, @households, @tree)
 
   open_accounts(edit @households, payments)
+  prove has_right_users(@parts, @households, @tree)
   @spellings.add(purchase.listed_payers())
   prove @spellings.are_those_of(@households)
   prove not has_look_alikes(@households)

@@ -403,6 +403,23 @@ fn fund(edit holdings: Holdings, payments: Amounts) {
   claim has_placed_payers(holdings, old holdings, payments)
 
   for household, amount in payments {
+    invariant holdings.size >= (old holdings).size
+    invariant every at in 0..(old holdings).size {
+      holdings.key_at(at) == (old holdings).key_at(at)
+    }
+
+    invariant every name: Name {
+      holdings.has(name)
+        == ((old holdings).has(name) or (amount_for(payments, name) > 0 and not _rest.has(name)))
+    }
+
+    invariant every name: Name {
+      so_far = if _rest.has(name) { 0 } else { amount_for(payments, name) }
+      holding_of(holdings, name).paid == holding_of(old holdings, name).paid + so_far
+        and holding_of(holdings, name).stake == holding_of(old holdings, name).stake + so_far
+        and holding_of(holdings, name).refunded == holding_of(old holdings, name).refunded
+    }
+
     if amount > 0 { holdings.get_or_insert(household, Holding {}).pay_in(amount) }
   }
 }

@@ -99,6 +99,7 @@ pub fn settle(edit parts: Parts, path: [Name], newcomer: Name, date: Date) -> Se
     prove (old parts).has(name) and charge.is_fair((old parts)[name], newcomer, date)
     prove every other, _ in charge.refunds { (old parts)[name].stake_of(other) > 0 }
     prove every other, _ in charge.refunds { has_stake_in(old parts, path, other) }
+    prove parts[name].has_admitted((old parts)[name], newcomer, charge)
     prove parts[name].has_put_users_first((old parts)[name], charge)
     prove parts[name].has_passed_nobody_over(newcomer, charge)
     fee += charge.fee
@@ -194,7 +195,23 @@ pub fn renew(
         - amount_for(refunds, other)
   }
 
+  claim every other: Name {
+    parts[name].is_used_by(other) == (old parts)[name].is_used_by(other)
+  }
+
   parts[name].replace(equipment, payments, refunds)
+  prove every other: Name {
+    parts[name].sunk_by(other, equipment.installed)
+      == (old parts)[name].sunk_by(other, equipment.installed)
+        + (old parts)[name].stake_worth(other, equipment.installed)
+        - amount_for(refunds, other)
+  }
+
+  prove every other: Name {
+    total_sunk(parts, other, equipment.installed) - parts[name].sunk_by(other, equipment.installed)
+      == total_sunk(old parts, other, equipment.installed)
+        - (old parts)[name].sunk_by(other, equipment.installed)
+  }
 }
 
 // What the household has paid and been refunded, over all the parts.

@@ -21,7 +21,12 @@ pub fn share_price(parts: Parts, sold: Name, price: Yen, date: Date) -> Amounts 
 
   var refunds = Amounts()
   shares = share_within(price, limits)
+  prove every at, share in shares { share <= sunk_after_write_off(parts, sold, users[at], date) }
   for at, share in shares {
+    invariant every name, refund in refunds {
+      refund <= sunk_after_write_off(parts, sold, name, date)
+    }
+
     invariant refunds.values().sum() == shares[..at].sum()
     invariant every name, refund in refunds { refund > 0 and users[..at].has(name) }
     invariant every i in 0..at { amount_for(refunds, users[i]) == shares[i] }
