@@ -1,7 +1,7 @@
 # Notes
 
 ## Open questions
-- What should happen when an even share of a sale would give a household back more than it put in? The ticket on sales asks for even shares, but SPEC.md forbids that (rule 4), so the rule wins. It happens when a household joined worn-out equipment for free, when others paid for it, or when the price is very high. For now, that household's share stops at its sunk cost (see below), and the other users share the rest. If they can't take it all, the replacement is refused. If the example's old router is sold for ¥8,000, 105 gets ¥346, and the others ¥588 or ¥589. The owner might prefer to exempt sales from rules 4 and 11, or to give the rest to earlier payers or a common fund.
+None.
 
 ## Rules that always hold
 1. A newcomer pays only for equipment on their own path to the outside line.
@@ -44,7 +44,6 @@
 - Entries on the same day take effect in the order given. One that's dated before the previous entry is refused, since it would change fees that are already settled.
 - A life is a whole number of years, at least 1, and has to end by the year 9999. One that begins on February 29 ends on February 28 in a common year.
 - Names are normalized again once their whitespace and invisible characters are removed, so `コ゛トウ`, typed with a separate voicing mark, looks like `ゴトウ`. Case folding is Unicode's full one, so `Strauß` looks like `STRAUSS`.
-- A new family in an old flat needs a new name, or it inherits the old one's stakes.
 - `account` gives an empty account for a name that the books have never seen.
 - The tree only grows, at its ends. A part can't be moved or removed.
 - An entry is refused if all the money ever paid might then pass 2^63 − 1 yen. For a join, that counts the whole value of its path, and for a move, that of the new parts alone. Money received counts too, on top of the fee or bill that it pays, and so does a sale's price. Money paid out or paid to suppliers doesn't.
@@ -53,7 +52,7 @@
 - A household's balance rises with its refunds and with money received from it, and falls with its fees, its bills and money paid out to it. Only a replacement without `paid_by` bills anyone, or is owed to suppliers.
 - A debt stops nobody from joining, moving or leaving. It stays in the balance after a departure, and later refunds are netted against it.
 - A receipt, a payout or a payment to suppliers is refused if it's out of date order, has an empty list or an amount below ¥1, or names someone who isn't in the books. If several households are at fault, the refusal names one of them.
-- A payout is refused if anyone would get more than their balance, or the total is more than the cash in hand. It may use cash that suppliers are owed, since only the proposal sets that aside.
+- A payout is refused if anyone would get more than their balance, or the total is more than the cash in hand.
 - A payment to suppliers is refused if it's more than they're owed, or than the cash in hand. All suppliers share one total.
 - The proposal pays those who are owed in full or not at all, largest balance first, with a tie to the earlier account. A minimum applies only to households that are connected on the report's date.
 - A notice leaves out an entry that changed the balance by ¥0, such as a free join, or a replacement whose bill equals the share of its sale.

@@ -59,7 +59,7 @@ below ¥1 or nobody uses the part.
 what it has paid for all the parts, less its refunds and what later newcomers could still refund
 it. One that has only just joined worn-out equipment for free may get little or nothing. The other
 users share the rest, and if they can't take it all, the replacement is refused with the highest
-price that would fit.
+price that would fit. There's no common fund.
 
 Use a `move` when a connected household changes switches. It pays as a newcomer would for the parts
 that are new to it, and nothing for those that it was already using. It keeps its stake in any that
@@ -166,6 +166,18 @@ Start with a copy of the example, history.json, that has only its first event, i
 After a replacement that was billed, collect with `receive` in the same way, and then record the
 supplier's payment with `pay_supplier`.
 
+## Limits
+
+- A sale pays only that day's users. If a landlord or a fund bought the equipment and takes the
+  price, leave out `sold_for`.
+- A reused name inherits the debt as well as the stakes, so give a new family in an old flat a new
+  name.
+- A payout may spend cash that suppliers are owed. Only the proposal sets that aside.
+- The proposal offers to pay back money that was received in advance.
+- Don't enter a free swap under warranty, since any replacement writes off the stakes.
+- Dates are checked for order, and never against a clock.
+- If an option is given twice, the last one counts.
+
 ## The library
 
 Callers import cabling.stet, whose `Network` has `found`, `join`, `move`, `leave`, `replace`,
@@ -258,6 +270,8 @@ all that's ever been paid stays below 2^63 yen, and a life can be if it ends by 
   its one part. Nothing else changes the tree.
 - After the founding, a replacement or an installation, the part has the cost, date and life that
   were given. It's paid for as `paid_by` says, or else by its users, in shares within a yen of equal.
+- Paying for equipment moves nobody in a part's order for the odd yen, and gives a new place only to
+  someone who pays at least ¥1. The rest of that order is only tested.
 - A join or a move plugs in just that household, where it asked, and a departure unplugs just that
   one.
 - A join changes no part that's off its path, and a replacement or an installation no other part.
@@ -303,7 +317,10 @@ The rest is only tested:
 - A slow model, run on generated trees and histories, checks the proportions in which a fee is
   refunded, who gets each odd yen, who comes first in a proposal, and the order of the accounts,
   the balances and a move's charges. Examples check which problem a refusal names.
-- Examples and generated histories check which names look alike, and which don't.
+- Examples and generated histories check which names look alike, and which don't. Every
+  Unicode character is tried as a dash.
+- The books never hold a blank name, since the type `Name` checks each one as it's made. What counts
+  as blank is tested on every Unicode character.
 - Generated histories check the limit in NOTES.md on how far the odd yen set two neighbors apart,
   and an example reaches it.
 - Examples check that the command reads the file, passes it on and prints the statement and the
