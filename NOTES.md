@@ -48,7 +48,7 @@ None.
 - The tree only grows, at its ends. A part can't be moved or removed.
 - An entry is refused if all the money ever paid might then pass 2^63 − 1 yen. For a join, that counts the whole value of its path, and for a move, that of the new parts alone. Money received counts too, on top of the fee or bill that it pays, and so does a sale's price. Money paid out or paid to suppliers doesn't.
 - The command refuses a field that it doesn't know, and prints no statement unless it accepts the whole history.
-- Of several events that would be refused, the command names the first. One that's a copy is refused as a copy, whatever else is wrong with it.
+- Once the whole file has been read, the command names the first event that's refused. One that's a copy is refused as a copy, whatever else is wrong with it.
 - A household's balance rises with its refunds and with money received from it, and falls with its fees, its bills and money paid out to it. Only a replacement without `paid_by` bills anyone, or is owed to suppliers.
 - A debt stops nobody from joining, moving or leaving. It stays in the balance after a departure, and later refunds are netted against it.
 - A receipt, a payout or a payment to suppliers is refused if it's out of date order, has an empty list or an amount below ¥1, or names someone who isn't in the books. If several households are at fault, the refusal names one of them.
