@@ -81,6 +81,7 @@ proof fn fingerprints_tell_apart(event: Event, other: Event) {
   require must_be_unique(other)
   claim (fingerprint(event) == fingerprint(other)) == (event == other)
 
+  // Only the lists of amounts need a reason, since every other field is kept as it is.
   match (event, other) {
     (:receive(one), :receive(two)) => only_order_is_lost(one.from, two.from)
     (:pay_out(one), :pay_out(two)) => only_order_is_lost(one.to, two.to)

@@ -427,6 +427,7 @@ pub fn Network.replace(
   }
 
   prove covers_refunds(@parts, date)
+  prove are_valued_by(@parts, date)
   prove every household: Name {
     @parts[name].is_used_by(household) == (old @parts)[name].is_used_by(household)
   }
