@@ -45,29 +45,22 @@ pub fn CashBook.charge(edit self, payer: Name, fee: Yen, refunds: Amounts) {
   post(edit @tabs, :refunded, refunds)
 }
 
-// Enters a purchase that the treasurer collects for, and pays the supplier for.
-pub fn CashBook.bill(edit self, shares: Amounts, cost: Yen) {
-  proved require cost == shares.values().sum()
-  claim @has_billed(old self, shares, cost)
+// Enters a replacement. The treasurer collects the bills, and owes their total to suppliers. The
+// refunds share out the old equipment's price, which is in hand at once. Either may be empty.
+pub fn CashBook.replace(edit self, bills: Amounts, refunds: Amounts) {
+  claim @has_replaced(old self, bills, refunds)
 
-  post(edit @tabs, :charged, shares)
-  @owed_to_suppliers += cost
-}
-
-// Enters the price of old equipment, which the treasurer gets at once, and the refunds it funds.
-pub fn CashBook.sell(edit self, price: Yen, refunds: Amounts) {
-  proved require price == refunds.values().sum()
-  claim @has_replaced(old self, Amounts(), refunds)
-
+  post(edit @tabs, :charged, bills)
+  @owed_to_suppliers += total_of(bills)
   post(edit @tabs, :refunded, refunds)
-  @cash += price
+  @cash += total_of(refunds)
 }
 
 pub fn CashBook.receive(edit self, amounts: Amounts) {
   claim @has_received(old self, amounts)
 
   post(edit @tabs, :received, amounts)
-  @cash += amounts.values().sum(amount => Int(amount))
+  @cash += total_of(amounts)
 }
 
 pub fn CashBook.pay_out(edit self, amounts: Amounts) {
@@ -77,7 +70,7 @@ pub fn CashBook.pay_out(edit self, amounts: Amounts) {
   @check_owed(amounts)
 
   // This can't overflow, since it's no more than households are owed.
-  @cash = cash_after(@cash, amounts.values().sum(amount => Int(amount)))
+  @cash = cash_after(@cash, total_of(amounts))
   post(edit @tabs, :paid_out, amounts)
 }
 
@@ -128,6 +121,8 @@ fn Tab.add(edit self, more: Tab) {
   @received += more.received
   @paid_out += more.paid_out
 }
+
+fn total_of(amounts: Amounts) -> Int { amounts.values().sum(amount => Int(amount)) }
 
 fn cash_after(cash: Yen, payment: Int) -> Yen {
   Yen.of(cash - payment) else fail Problem.not_enough_cash(cash)
@@ -196,15 +191,6 @@ pub spec fn CashBook.has_charged(
       charged: if name == payer { fee } else { 0 },
     })
   }
-}
-
-pub spec fn CashBook.has_billed(self, earlier: CashBook, shares: Amounts, cost: Int) -> Bool {
-  opaque
-  @cash == earlier.cash
-    and @owed_to_suppliers == earlier.owed_to_suppliers + cost
-    and every name: Name {
-      has_grown(@tab(name), earlier.tab(name), Tab { charged: amount_for(shares, name) })
-    }
 }
 
 // The cash has grown by just the refunds from a sale, and what suppliers are owed by just the

@@ -19,6 +19,13 @@ internal fn Purchase.listed_payers(self) -> List<Name> {
   if @paid_by is some(listed) { listed.keys() } else { [] }
 }
 
+// Which of a replacement's payments the treasurer collects. Those in `paid_by` were made directly.
+internal fn Purchase.bills(self, payments: Amounts) -> read Amounts {
+  if @paid_by is none { payments } else { no_bills }
+}
+
+const no_bills = Amounts()
+
 // The listed payments add up to the cost, or there are users to share it, or it's free.
 internal spec fn Purchase.is_covered(self, user_count: Int) -> Bool {
   if @paid_by is some(listed) {

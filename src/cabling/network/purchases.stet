@@ -62,9 +62,12 @@ pub fn Network.replace(
   payments = purchase.payments(name, users)
   check_room(@turnover, purchase.cost)
   @spellings.check(purchase.listed_payers())
-  price = sold_for else 0
-  check_room(@turnover + purchase.cost, price)
-  refunds = if sold_for is none { Amounts() } else { share_price(@parts, name, price, date) }
+  refunds = if sold_for is some(price) {
+    check_room(@turnover + purchase.cost, price)
+    share_price(@parts, name, price, date)
+  } else {
+    Amounts()
+  }
 
   prove every user in users { @households.has(user) }
   prove every payer, _ in payments {
@@ -94,17 +97,8 @@ pub fn Network.replace(
   @spellings.add(purchase.listed_payers())
   prove @spellings.are_those_of(@households)
   prove not has_look_alikes(@households)
-  if purchase.paid_by is none { @cash_book.bill(payments, equipment.cost) }
-  @cash_book.sell(price, refunds)
-  prove @cash_book.has_replaced(
-    old @cash_book,
-    if purchase.paid_by is none { payments } else { Amounts() },
-    refunds,
-  ) by {
-    cases purchase.paid_by is none
-  }
-
-  @turnover += equipment.cost + price
+  @cash_book.replace(purchase.bills(payments), refunds)
+  @turnover += purchase.cost + (sold_for else 0)
   @today = date
   Replacement { payments, refunds }
 }
