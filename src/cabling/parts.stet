@@ -199,6 +199,13 @@ pub fn renew(
     parts[name].is_used_by(other) == (old parts)[name].is_used_by(other)
   }
 
+  claim parts[name].user_count() == (old parts)[name].user_count()
+  claim parts[name].equipment == equipment and parts[name].valued_on == equipment.installed
+  claim parts[name].is_owned_by(payments)
+  claim every other: Name {
+    other == name or identical(parts.get(other), (old parts).get(other))
+  }
+
   parts[name].replace(equipment, payments, refunds)
   prove every other: Name {
     parts[name].sunk_by(other, equipment.installed)

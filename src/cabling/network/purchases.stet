@@ -69,34 +69,9 @@ pub fn Network.replace(
     Amounts()
   }
 
-  prove every user in users { @households.has(user) }
-  prove every payer, _ in payments {
-    @households.has(payer) or purchase.listed_payers().has(payer)
-  }
-
-  prove every payer in purchase.listed_payers() { payments.has(payer) }
-
   proof parts.refunds_stay_covered(@parts, @today, date)
   renew(edit @parts, name, equipment, payments, refunds)
-  prove is_bought(@parts[name], purchase, date)
-  prove @parts[name].is_owned_by(payments)
-  prove every other: Name {
-    other == name or identical(@parts.get(other), (old @parts).get(other))
-  }
-
-  prove covers_refunds(@parts, date)
-  prove are_valued_by(@parts, date)
-  prove every household: Name {
-    @parts[name].is_used_by(household) == (old @parts)[name].is_used_by(household)
-  }
-
-  prove has_right_users(@parts, @households, @tree)
-
-  open_accounts(edit @households, payments)
-  prove has_right_users(@parts, @households, @tree)
-  @spellings.add(purchase.listed_payers())
-  prove @spellings.are_those_of(@households)
-  prove not has_look_alikes(@households)
+  enter_payers(edit @households, edit @spellings, purchase, payments)
   @cash_book.replace(purchase.bills(payments), refunds)
   @turnover += purchase.cost + (sold_for else 0)
   @today = date
@@ -149,11 +124,33 @@ pub fn Network.install(edit self, date: Date, new_part: NewPart) -> Amounts fail
     }
   }
 
-  open_accounts(edit @households, payments)
-  @spellings.add(new_part.purchase.listed_payers())
+  enter_payers(edit @households, edit @spellings, new_part.purchase, payments)
   @turnover += equipment.cost
   @today = date
   payments
+}
+
+// Puts the payers in the books. Only those that `paid_by` lists can be new there.
+fn enter_payers(
+  edit households: Households,
+  edit spellings: Spellings,
+  purchase: Purchase,
+  payments: Amounts,
+) {
+  proved require spellings.are_those_of(households) and spellings.can_add(purchase.listed_payers())
+  proved require every payer in purchase.listed_payers() { payments.has(payer) }
+  proved require every payer, _ in payments {
+    households.has(payer) or purchase.listed_payers().has(payer)
+  }
+
+  claim spellings.are_those_of(households) and not has_look_alikes(households)
+  claim has_same_plugs(households, old households)
+  claim every name: Name {
+    households.has(name) == ((old households).has(name) or purchase.listed_payers().has(name))
+  }
+
+  open_accounts(edit households, payments)
+  spellings.add(purchase.listed_payers())
 }
 
 pub spec fn Network.can_buy(self, purchase: Purchase, date: Date, user_count: Int) -> Bool {
