@@ -26,7 +26,7 @@ pub fn Network.join(edit self, date: Date, household: Name, at: Name) -> Settlem
     @differs_only_in(old self, result.charges.keys()) and @today == date
   }
 
-  claim if succeeds { @has_moved(old self, household, at) }
+  claim if succeeds { @has_set_plug(old self, household, at) }
   claim if succeeds { @has_added_names(old self, [household]) }
 
   @check_date(date)
@@ -71,7 +71,7 @@ pub fn Network.leave(edit self, date: Date, household: Name) fails Problem {
   claim has_same_stakes(@parts, old @parts)
   claim @turnover == old @turnover and identical(@cash_book, old @cash_book)
   claim identical(@tree, old @tree)
-  claim if succeeds { @has_moved(old self, household, none) and @today == date }
+  claim if succeeds { @has_set_plug(old self, household, none) and @today == date }
   claim @has_added_names(old self, [])
 
   @check_date(date)
@@ -137,7 +137,7 @@ pub fn Network.move(edit self, date: Date, household: Name, to: Name) -> Settlem
   }
 
   claim identical(@tree, old @tree)
-  claim if succeeds { @has_moved(old self, household, to) and @today == date }
+  claim if succeeds { @has_set_plug(old self, household, to) and @today == date }
   claim @has_added_names(old self, [])
 
   @check_date(date)
@@ -189,8 +189,8 @@ pub fn Network.move(edit self, date: Date, household: Name, to: Name) -> Settlem
   settlement
 }
 
-// The household is now plugged in there, and the others are where they were.
-pub spec fn Network.has_moved(self, earlier: Network, household: Name, at: Name?) -> Bool {
+// The household is now plugged in there, or nowhere, and the others are where they were.
+pub spec fn Network.has_set_plug(self, earlier: Network, household: Name, at: Name?) -> Bool {
   every name: Name {
     @plugged_into(name) == if name == household { at } else { earlier.plugged_into(name) }
   }
