@@ -1,22 +1,24 @@
-fn hub_with(events: Str) -> Text {
+import ./histories { installation, joins, leaves, new_equipment }
+
+fn hub_with(events: [Text]) -> Text {
   `{"founded": "2021-01-01", "parts": [{"part": "hub", "cost": 1200, "life_years": 10}], `
     + `"founders": {"a": "hub", "b": "hub"}, "events": [`
-    + events
+    + events.join(",")
     + `]}`
 }
 
-const c_joins = `{"date": "2021-01-01", "event": "join", "household": "c", "at": "hub"}`
+const c_joins = joins("c", "hub", on: "2021-01-01")
+const new_hub = new_equipment("hub", 50, 5, paid_by: `{"a": 20, "b": 30}`, on: "2021-03-01")
 
 test "each kind of event is entered" {
   events = [
     c_joins,
-    `{"date": "2021-02-01", "event": "leave", "household": "a"}`,
-    `{"date": "2021-03-01", "event": "replace", "part": "hub", "cost": 50, "life_years": 5}`,
-    `{"date": "2021-04-01", "event": "install", "part": "drop", "upstream": "hub", "cost": 7, `
-      + `"life_years": 5, "paid_by": {"d": 7}}`,
+    leaves("a", on: "2021-02-01"),
+    new_equipment("hub", 50, life_years: 5, on: "2021-03-01"),
+    installation("drop", "hub", 7, life_years: 5, paid_by: `{"d": 7}`, on: "2021-04-01"),
   ]
   var entries = List<Entry>()
-  closing = read_history(hub_with(events.join(","))).replay((entry, _) => entries.push(entry))
+  closing = read_history(hub_with(events)).replay((entry, _) => entries.push(entry))
   expect entries.size == 5 and entries[0] is :founded(_, paid) and paid.values() == [600, 600]
   expect closing.accounts().map(account => (account.is_connected, account.paid, account.refunded))
     == [(false, 600, 200), (true, 625, 200), (true, 425, 0), (false, 7, 0)]
@@ -24,25 +26,17 @@ test "each kind of event is entered" {
 
 test "a purchase's payers, cost and life reach the books, whatever kind it is" {
   // It loses ¥100 a day, and c joins after 65 of them.
-  bought = `"cost": 36500, "life_years": 1, "paid_by": {"x": 29200, "y": 7300}`
-  (source, part) = each(
-    (hub_with("JOIN").replace(`"cost": 1200, "life_years": 10`, bought), "hub"),
-    (
-      hub_with(`{"date": "2021-01-01", "event": "replace", "part": "hub", ` + bought + "}, JOIN"),
-      "hub",
-    ),
-    (
-      hub_with(
-        `{"date": "2021-01-01", "event": "install", "part": "drop", "upstream": "hub", `
-          + bought
-          + "}, JOIN"
-      ),
-      "drop",
-    ),
-  )
-  join = c_joins.replace("2021-01-01", "2021-03-07").replace("hub", part)
+  payers = `{"x": 29200, "y": 7300}`
+  at_hub = joins("c", "hub", on: "2021-03-07")
+  at_drop = joins("c", "drop", on: "2021-03-07")
+  founded = hub_with([at_hub])
+    .replace(`1200, "life_years": 10`, `36500, "life_years": 1, "paid_by": ` + payers)
+  replaced = hub_with([new_equipment("hub", 36_500, 1, payers, on: "2021-01-01"), at_hub])
+  installed = hub_with([installation("drop", "hub", 36_500, 1, payers, on: "2021-01-01"), at_drop])
+
+  (source, part) = each((founded, "hub"), (replaced, "hub"), (installed, "drop"))
   var entries = List<Entry>()
-  _ = read_history(source.replace("JOIN", join)).replay((entry, _) => entries.push(entry))
+  _ = read_history(source).replay((entry, _) => entries.push(entry))
   :joined(_, settlement) = entries[entries.size - 1] else panic("the last event is a join")
   charge = settlement.charges[part]
   expect charge.value == 30_000
@@ -51,11 +45,11 @@ test "a purchase's payers, cost and life reach the books, whatever kind it is" {
 }
 
 test "a refusal says which event it's about" {
-  expect read_history(hub_with("{c_joins},{c_joins}")).replay((_, _) => {}) fails :event(
+  expect read_history(hub_with([c_joins, c_joins])).replay((_, _) => {}) fails :event(
     1,
     :already_connected("c"),
   )
-  expect read_history(hub_with("").replace(`"b": "hub"`, `"b": "roof"`))
+  expect read_history(hub_with([]).replace(`"b": "hub"`, `"b": "roof"`))
     .replay((_, _) => {}) fails :founding(:unknown_part("roof"))
 }
 
@@ -73,27 +67,24 @@ test "a file with a bad value or a misspelled field is refused" {
     ("2021-01-01", "2021-02-29"),
     ("join", "merge"),
   )
-  expect read_history(hub_with(c_joins).replace(right, wrong)) fails json.Error { .. }
+  expect read_history(hub_with([c_joins]).replace(right, wrong)) fails json.Error { .. }
 }
-
-const new_hub =
-  `{"date": "2021-03-01", "event": "replace", "part": "hub", "cost": 50, "life_years": 5, `
-    + `"paid_by": {"a": 20, "b": 30}}`
 
 test "a replacement is a copy if it lists the same payers, in any order" {
   reordered = new_hub.replace(`"a": 20, "b": 30`, `"b": 30, "a": 20`)
-  expect read_history(hub_with("{new_hub},{reordered}")).replay((_, _) => {}) fails :repeated(
-    Repeat { index: 1, original: 0 }
-  )
+  expect read_history(hub_with([new_hub, reordered])).replay((_, _) => {}) fails :repeated(Repeat {
+    index: 1,
+    original: 0,
+  })
 
   other = new_hub.replace(`"a": 20, "b": 30`, each(`"a": 30, "b": 20`, `"a": 20, "b": 30, "z": 0`))
-  expect read_history(hub_with("{new_hub},{other}")).replay((_, _) => {}) succeeds
+  expect read_history(hub_with([new_hub, other])).replay((_, _) => {}) succeeds
 }
 
 test "of a copy and another mistake, the earlier is reported" {
-  copy_first = read_history(hub_with("{new_hub},{new_hub},{c_joins},{new_hub}"))
+  copy_first = read_history(hub_with([new_hub, new_hub, c_joins, new_hub]))
   expect copy_first.replay((_, _) => {}) fails :repeated(Repeat { index: 1, original: 0 })
 
-  copy_last = read_history(hub_with("{new_hub},{c_joins},{new_hub}"))
+  copy_last = read_history(hub_with([new_hub, c_joins, new_hub]))
   expect copy_last.replay((_, _) => {}) fails :event(1, :out_of_order(_))
 }

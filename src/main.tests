@@ -1,7 +1,11 @@
 // These tests run the real main on a simulated machine.
 import server/scenarios { CommandResult, run_command }
+import ./histories {
+  after_d_joins, after_first_payments, after_paid_join_in_may, example, example_with, installation,
+  joins, leaves, moves, new_equipment, new_router, opening_day, payout, receipt, small_building,
+  supplier_payment,
+}
 
-const example: Str = embed "../examples/sakura-heights.json"
 const expected: Str = embed "../examples/sakura-heights.txt"
 
 fn with_tool(scene: fn()) {
@@ -42,20 +46,13 @@ test "a history in which 105's cable is paid for under another spelling is refus
   })
 }
 
-// The example's building, with these events in place of its own.
-fn example_with(events: [Text]) -> Text {
-  example.cut_text(`"events"`).0 + `"events": [` + events.join(",") + "]}"
-}
-
-fn move_303(to: Str) -> Text {
-  `{"date": "2022-06-01", "event": "move", "household": "303", "to": "TO"}`.replace("TO", to)
-}
-
 test "a move is printed with the parts that are new to the mover" with scenarios {
   with_tool(() => {
-    leave = `{"date": "2022-04-01", "event": "leave", "household": "WHO"}`
-    departures = ["202", "301", "302"].map(household => leave.replace("WHO", household))
-    output = run_command("-", input: example_with(departures + [move_303("switch-2")])).stdout
+    departures = ["202", "301", "302"].map(household => leaves(household, on: "2022-04-01"))
+    output = run_command(
+      "-",
+      input: example_with(departures + [moves("303", "switch-2", on: "2022-06-01")]),
+    ).stdout
     expect output.contains("""
       2022-04-01  302 leaves
 
@@ -74,13 +71,7 @@ test "a move is printed with the parts that are new to the mover" with scenarios
 
 test "a move's table is left out if it has no rows" with scenarios {
   with_tool(() => {
-    history = `{"founded": "2021-04-01", "parts": [`
-      + `{"part": "router", "cost": 36000, "life_years": 5}, `
-      + `{"part": "east", "upstream": "router", "cost": 9000, "life_years": 10}, `
-      + `{"part": "west", "upstream": "router", "cost": 9000, "life_years": 10}], `
-      + `"founders": {"a": "east", "b": "east", "c": "west"}, "events": [`
-      + `{"date": "2021-04-01", "event": "move", "household": "a", "to": "router"}, `
-      + `{"date": "2021-04-01", "event": "move", "household": "a", "to": "east"}]}`
+    history = small_building(["router", "east"].map(to => moves("a", to, on: opening_day)))
     expect run_command("-", input: history).stdout.contains("""
       2021-04-01  a moves to router for ¥0
 
@@ -96,7 +87,7 @@ test "a move's table is left out if it has no rows" with scenarios {
 
 test "a move to where the household already is gets pointed out" with scenarios {
   with_tool(() => {
-    expect run_command("-", input: example_with([move_303("switch-3")]))
+    expect run_command("-", input: example_with([moves("303", "switch-3", on: "2022-06-01")]))
       == refusal("events[0]: 303 is already plugged into switch-3")
   })
 }
@@ -115,38 +106,6 @@ test "Japanese names line up, and a name can't forge a line" with scenarios {
     expect output.contains("  山田     ¥14,000\n  102      ¥14,000\n")
     expect output.contains("forged joins") and not output.contains("\nforged")
   })
-}
-
-// The small building of helpers.tests, with these events.
-fn small_building(events: [Text]) -> Text {
-  `{"founded": "2021-04-01", "parts": [`
-    + `{"part": "router", "cost": 36000, "life_years": 5}, `
-    + `{"part": "east", "upstream": "router", "cost": 9000, "life_years": 10}, `
-    + `{"part": "west", "upstream": "router", "cost": 9000, "life_years": 10}], `
-    + `"founders": {"a": "east", "b": "east", "c": "west"}, "events": [`
-    + events.join(", ")
-    + "]}"
-}
-
-fn after_d_joins(events: [Text]) -> Text {
-  small_building([event("join", `"household": "d", "at": "east"`)] + events)
-}
-
-fn event(kind: Str, fields: Str, date: Str = "2021-04-01") -> Text {
-  "\{\"date\": \"{date}\", \"event\": \"{kind}\", {fields}}"
-}
-
-fn after_first_payments(events: [Text]) -> Text {
-  var all: List<Text> = [
-    event("receive", `"from": {"d": 10000}`),
-    event("pay_out", `"to": {"c": 3000}`),
-  ]
-  all.extend(events)
-  after_d_joins(all)
-}
-
-fn new_router(fields: Str) -> Text {
-  event("replace", `"part": "router", "life_years": 5, ` + fields, "2021-05-01")
 }
 
 test "a receipt and a payout are printed, and leave the rest of the statement alone"
@@ -174,7 +133,7 @@ test "a receipt and a payout are printed, and leave the rest of the statement al
 
 test "a payment's rows are in the order given" with scenarios {
   with_tool(() => {
-    history = after_first_payments([event("pay_out", `"to": {"b": 2500, "a": 4500}`)])
+    history = after_first_payments([payout(`{"b": 2500, "a": 4500}`, on: opening_day)])
     expect run_command("-", input: history).stdout.contains("""
       2021-04-01  ¥7,000 is paid out
 
@@ -187,8 +146,8 @@ test "a payment's rows are in the order given" with scenarios {
 
 test "a payment to suppliers is printed with no table" with scenarios {
   with_tool(() => {
-    payment = event("pay_supplier", `"amount": 7000`, "2021-05-01")
-    history = after_first_payments([new_router(`"cost": 20000`), payment])
+    payment = supplier_payment(7000)
+    history = after_first_payments([new_router(20_000), payment])
     expect run_command("-", input: history).stdout
       .contains("\n\n2021-05-01  ¥7,000 is paid to suppliers\n\nAccounts\n")
     expect run_command("-", input: history.replace("7000", "7001"))
@@ -199,21 +158,18 @@ test "a payment to suppliers is printed with no table" with scenarios {
 test "a payment that's refused names the household at fault, if there is one" with scenarios {
   with_tool(() => {
     (payment, message) = each(
-      (event("pay_out", `"to": {"a": 4501}`), "a would get more than it's owed"),
-      (event("pay_out", `"to": {"a": 4500, "b": 4500}`), "the cash in hand is only ¥7,000"),
-      (event("pay_out", `"to": {"d": 1}`), "d would get more than it's owed"),
-      (event("receive", `"from": {"a": 100, "z": 100}`), "no household named z is in the books"),
-      (event("receive", `"from": {"D": 100}`), "no household named D is in the books"),
-      (event("receive", `"from": {"d": 0}`), "the amount for d has to be at least ¥1"),
-      (event("receive", `"from": {"a": 9, "d": -5}`), "the amount for d has to be at least ¥1"),
-      (event("pay_out", `"to": {"a": -5}`), "the amount for a has to be at least ¥1"),
-      (event("receive", `"from": {}`), "it lists no household"),
-      (event("pay_supplier", `"amount": 1`), "suppliers are owed only ¥0"),
-      (event("pay_supplier", `"amount": 0`), "the amount has to be at least ¥1"),
-      (
-        event("receive", `"from": {"d": 1}`, "2021-03-31"),
-        "it's dated before an earlier entry, of 2021-04-01",
-      ),
+      (payout(`{"a": 4501}`), "a would get more than it's owed"),
+      (payout(`{"a": 4500, "b": 4500}`), "the cash in hand is only ¥7,000"),
+      (payout(`{"d": 1}`), "d would get more than it's owed"),
+      (receipt(`{"a": 100, "z": 100}`), "no household named z is in the books"),
+      (receipt(`{"D": 100}`), "no household named D is in the books"),
+      (receipt(`{"d": 0}`), "the amount for d has to be at least ¥1"),
+      (receipt(`{"a": 9, "d": -5}`), "the amount for d has to be at least ¥1"),
+      (payout(`{"a": -5}`), "the amount for a has to be at least ¥1"),
+      (receipt(`{}`), "it lists no household"),
+      (supplier_payment(1), "suppliers are owed only ¥0"),
+      (supplier_payment(0), "the amount has to be at least ¥1"),
+      (receipt(`{"d": 1}`, on: "2021-03-31"), "it's dated before an earlier entry, of 2021-04-01"),
     )
     expect run_command("-", input: after_first_payments([payment]))
       == refusal("events[3]: {message}")
@@ -237,14 +193,19 @@ const balances_after_first_payments = """
 
   """
 
-// The households' rows of `--balances`, with single spaces, and then its five totals on one line.
-fn balances_of(history: Str, options: Str = "") -> List<Text> {
+// The rows of the report's two tables, with single spaces. A household's has what it owes, what
+// it's owed and what to pay it now.
+data Report { households: List<Text>, totals: List<Text> }
+
+fn balances_of(history: Str, options: Str = "") -> Report {
   run = run_command("- --balances {options}".trim(), input: history)
   expect run.exit_code == 0
-  rows = run.stdout.lines().filter(line => line.contains("¥")).map(line => line.words().list())
-  var lines: List<Text> = rows[..rows.size - 5].map(words => words.join(" "))
-  lines.push(rows.last_items(5).map(words => words[words.size - 1]).join(" "))
-  lines
+  (households, totals) = run.stdout.cut_text("\n  Total ")
+  Report { households: rows(households), totals: rows(totals else panic("it has totals")) }
+}
+
+fn rows(text: Str) -> List<Text> {
+  text.lines().filter(line => line.contains("¥")).map(line => line.words().list().join(" "))
 }
 
 test "the balances are printed in place of the statement" with scenarios {
@@ -256,26 +217,38 @@ test "the balances are printed in place of the statement" with scenarios {
 
 test "the balances after a replacement, which is billed unless it has paid_by" with scenarios {
   with_tool(() => {
-    billed = new_router(`"cost": 20000`)
-    expect balances_of(after_first_payments([billed])) == [
-      "a ¥500 ¥0 ¥0",
-      "b ¥500 ¥0 ¥0",
-      "c ¥5,000 ¥0 ¥0",
-      "d ¥7,000 ¥0 ¥0",
-      "¥7,000 ¥13,000 ¥0 ¥20,000 ¥0",
-    ]
+    billed = new_router(20_000)
+    expect balances_of(after_first_payments([billed])) == Report {
+      households: ["a ¥500 ¥0 ¥0", "b ¥500 ¥0 ¥0", "c ¥5,000 ¥0 ¥0", "d ¥7,000 ¥0 ¥0"],
+      totals: [
+        "Cash in hand ¥7,000",
+        "Owed by households ¥13,000",
+        "Owed to households ¥0",
+        "Owed to suppliers ¥20,000",
+        "Pay now ¥0",
+      ],
+    }
 
-    payment = event("pay_supplier", `"amount": 7000`, "2021-05-01")
-    expect balances_of(after_first_payments([billed, payment]))[4] == "¥0 ¥13,000 ¥0 ¥13,000 ¥0"
-    expect balances_of(after_first_payments([new_router(`"cost": 4000`)])) == [
-      "a ¥0 ¥3,500 ¥0",
-      "b ¥0 ¥3,500 ¥0",
-      "c ¥1,000 ¥0 ¥0",
-      "d ¥3,000 ¥0 ¥0",
-      "¥7,000 ¥4,000 ¥7,000 ¥4,000 ¥0",
+    payment = supplier_payment(7000)
+    expect balances_of(after_first_payments([billed, payment])).totals == [
+      "Cash in hand ¥0",
+      "Owed by households ¥13,000",
+      "Owed to households ¥0",
+      "Owed to suppliers ¥13,000",
+      "Pay now ¥0",
     ]
+    expect balances_of(after_first_payments([new_router(4000)])) == Report {
+      households: ["a ¥0 ¥3,500 ¥0", "b ¥0 ¥3,500 ¥0", "c ¥1,000 ¥0 ¥0", "d ¥3,000 ¥0 ¥0"],
+      totals: [
+        "Cash in hand ¥7,000",
+        "Owed by households ¥4,000",
+        "Owed to households ¥7,000",
+        "Owed to suppliers ¥4,000",
+        "Pay now ¥0",
+      ],
+    }
 
-    direct = new_router(`"cost": 20000, "paid_by": {"a": 20000}`)
+    direct = new_router(20_000, paid_by: `{"a": 20000}`)
     expect run_command("- --balances", input: after_first_payments([direct])).stdout
       == balances_after_first_payments.replace("2021-04-01", "2021-05-01")
   })
@@ -283,23 +256,32 @@ test "the balances after a replacement, which is billed unless it has paid_by" w
 
 test "the minimum is for households that are connected on the report's date" with scenarios {
   with_tool(() => {
-    receipt = event("receive", `"from": {"d": 8000}`)
-    connected = after_d_joins([receipt])
-    expect balances_of(connected, "--minimum 3000 --on 2021-04-30")[2] == "c ¥0 ¥3,000 ¥3,000"
-    expect balances_of(connected, "--minimum 3001 --on 2021-04-30")[2] == "c ¥0 ¥3,000 ¥0"
+    from_d = receipt(`{"d": 8000}`, on: opening_day)
+    connected = after_d_joins([from_d])
+    expect balances_of(connected, "--minimum 3000 --on 2021-04-30").households[2]
+      == "c ¥0 ¥3,000 ¥3,000"
+    expect balances_of(connected, "--minimum 3001 --on 2021-04-30").households[2]
+      == "c ¥0 ¥3,000 ¥0"
 
-    history = after_d_joins([receipt, leaves("c")])
-    expect balances_of(history, "--minimum 3001 --on 2021-05-01")[2] == "c ¥0 ¥3,000 ¥3,000"
-    expect balances_of(history, "--minimum 3001")[2] == "c ¥0 ¥3,000 ¥3,000"
+    history = after_d_joins([from_d, leaves("c")])
+    expect balances_of(history, "--minimum 3001 --on 2021-05-01").households[2]
+      == "c ¥0 ¥3,000 ¥3,000"
+    expect balances_of(history, "--minimum 3001").households[2] == "c ¥0 ¥3,000 ¥3,000"
   })
 }
 
 test "the example's balances, with no cash recorded" with scenarios {
   with_tool(() => {
     expect run_command("history.json --balances").stdout.starts_with("Balances on 2026-09-15\n")
-    rows = balances_of(example)
-    expect rows.has(each("202 ¥0 ¥14,174 ¥0", "305 ¥29,561 ¥0 ¥0", "105 ¥10,217 ¥0 ¥0"))
-    expect rows[rows.size - 1] == "¥0 ¥124,174 ¥14,174 ¥110,000 ¥0"
+    shown = balances_of(example)
+    expect shown.households.has(each("202 ¥0 ¥14,174 ¥0", "305 ¥29,561 ¥0 ¥0", "105 ¥10,217 ¥0 ¥0"))
+    expect shown.totals == [
+      "Cash in hand ¥0",
+      "Owed by households ¥124,174",
+      "Owed to households ¥14,174",
+      "Owed to suppliers ¥110,000",
+      "Pay now ¥0",
+    ]
   })
 }
 
@@ -324,7 +306,7 @@ test "the balances bear the date that was asked for, and may have no households"
 
 test "a mistake after the report's date still stops the report" with scenarios {
   with_tool(() => {
-    history = after_first_payments([event("pay_out", `"to": {"d": 1}`, "2022-01-01")])
+    history = after_first_payments([payout(`{"d": 1}`, on: "2022-01-01")])
     option = each("--balances", "--household a", "--household z")
     expect run_command("- {option} --on {each("2021-04-01", "2020-01-01")}", input: history)
       == refusal("events[3]: d would get more than it's owed")
@@ -359,7 +341,7 @@ fn notice_of(history: Str, options: Str) -> Text {
 
 test "a notice lists each entry that changed the household's balance" with scenarios {
   with_tool(() => {
-    history = after_first_payments([new_router(`"cost": 20000`)])
+    history = after_first_payments([new_router(20_000)])
     expect notice_of(history, "c") == """
       On 2021-05-01, c owes ¥5,000
 
@@ -392,7 +374,7 @@ test "a notice lists each entry that changed the household's balance" with scena
 
 test "a notice shows a move, and has no table until the balance has changed" with scenarios {
   with_tool(() => {
-    history = example_with([move_303("switch-2")])
+    history = example_with([moves("303", "switch-2", on: "2022-06-01")])
     expect notice_of(history, "303") == """
       On 2022-06-01, 303 owes ¥4,240
 
@@ -411,57 +393,66 @@ test "a name can't forge a line in a notice" with scenarios {
   })
 }
 
-fn sold_router(price: Str) -> Text { new_router(`"cost": 20000, "sold_for": ` + price) }
-
 test "a sale is printed just after its replacement" with scenarios {
   with_tool(() => {
-    expect run_command("-", input: after_d_joins([sold_router("8000")])).stdout.ends_with("""
-      2021-05-01  router is replaced for ¥20,000
+    expect run_command("-", input: after_d_joins([new_router(20_000, sold_for: 8000)])).stdout
+      .ends_with("""
+        2021-05-01  router is replaced for ¥20,000
 
-        Paid by  Amount
-        a        ¥5,000
-        b        ¥5,000
-        c        ¥5,000
-        d        ¥5,000
+          Paid by  Amount
+          a        ¥5,000
+          b        ¥5,000
+          c        ¥5,000
+          d        ¥5,000
 
-      2021-05-01  The old router is sold for ¥8,000
+        2021-05-01  The old router is sold for ¥8,000
 
-        Refund to  Amount
-        a          ¥2,000
-        b          ¥2,000
-        c          ¥2,000
-        d          ¥2,000
+          Refund to  Amount
+          a          ¥2,000
+          b          ¥2,000
+          c          ¥2,000
+          d          ¥2,000
 
-      Accounts
+        Accounts
 
-        Household     Paid  Refunded  Net cost  Connected
-        a          ¥21,500    ¥6,500   ¥15,000        yes
-        b          ¥21,500    ¥6,500   ¥15,000        yes
-        c          ¥26,000    ¥5,000   ¥21,000        yes
-        d          ¥17,000    ¥2,000   ¥15,000        yes
+          Household     Paid  Refunded  Net cost  Connected
+          a          ¥21,500    ¥6,500   ¥15,000        yes
+          b          ¥21,500    ¥6,500   ¥15,000        yes
+          c          ¥26,000    ¥5,000   ¥21,000        yes
+          d          ¥17,000    ¥2,000   ¥15,000        yes
 
-      """)
+        """)
   })
 }
 
 test "a sale's table leaves out a share of ¥0" with scenarios {
   with_tool(() => {
-    expect run_command("-", input: after_d_joins([sold_router("1")])).stdout.contains("""
-      2021-05-01  The old router is sold for ¥1
+    expect run_command("-", input: after_d_joins([new_router(20_000, sold_for: 1)])).stdout
+      .contains("""
+        2021-05-01  The old router is sold for ¥1
 
-        Refund to  Amount
-        a              ¥1
+          Refund to  Amount
+          a              ¥1
 
-      Accounts
-      """)
+        Accounts
+        """)
   })
 }
 
 test "a sale is in the balances, and shares its replacement's row in a notice" with scenarios {
   with_tool(() => {
-    history = after_d_joins([sold_router("8000")])
-    expect balances_of(history)
-      == ["a ¥0 ¥1,500 ¥0", "b ¥0 ¥1,500 ¥0", "d ¥15,000 ¥0 ¥0", "¥8,000 ¥15,000 ¥3,000 ¥20,000 ¥0"]
+    history = after_d_joins([new_router(20_000, sold_for: 8000)])
+    expect balances_of(history) == Report {
+      households: ["a ¥0 ¥1,500 ¥0", "b ¥0 ¥1,500 ¥0", "d ¥15,000 ¥0 ¥0"],
+      totals: [
+        "Cash in hand ¥8,000",
+        "Owed by households ¥15,000",
+        "Owed to households ¥3,000",
+        "Owed to suppliers ¥20,000",
+        "Pay now ¥0",
+      ],
+    }
+
     expect notice_of(history, "c") == """
       On 2021-05-01, c owes nothing
 
@@ -475,15 +466,18 @@ test "a sale is in the balances, and shares its replacement's row in a notice" w
 
 test "the treasurer gets the price even if the new equipment was paid directly" with scenarios {
   with_tool(() => {
-    history =
-      after_d_joins([new_router(`"cost": 20000, "paid_by": {"a": 20000}, "sold_for": 8000`)])
-    expect balances_of(history) == [
-      "a ¥0 ¥6,500 ¥6,500",
-      "b ¥0 ¥6,500 ¥0",
-      "c ¥0 ¥5,000 ¥0",
-      "d ¥10,000 ¥0 ¥0",
-      "¥8,000 ¥10,000 ¥18,000 ¥0 ¥6,500",
-    ]
+    history = after_d_joins([new_router(20_000, paid_by: `{"a": 20000}`, sold_for: 8000)])
+    expect balances_of(history) == Report {
+      households: ["a ¥0 ¥6,500 ¥6,500", "b ¥0 ¥6,500 ¥0", "c ¥0 ¥5,000 ¥0", "d ¥10,000 ¥0 ¥0"],
+      totals: [
+        "Cash in hand ¥8,000",
+        "Owed by households ¥10,000",
+        "Owed to households ¥18,000",
+        "Owed to suppliers ¥0",
+        "Pay now ¥6,500",
+      ],
+    }
+
     expect notice_of(history, "c")
       .ends_with("  2021-05-01  router is replaced, and the old one sold  ¥2,000   ¥5,000\n")
   })
@@ -491,9 +485,8 @@ test "the treasurer gets the price even if the new equipment was paid directly" 
 
 test "equipment is sold after its life has ended, for that day's users alone" with scenarios {
   with_tool(() => {
-    sale = `"part": "east", "cost": 6000, "life_years": 10, "sold_for": 1001`
-    history =
-      after_d_joins([event("leave", `"household": "b"`), event("replace", sale, "2031-06-01")])
+    sale = new_equipment("east", 6000, life_years: 10, sold_for: 1001, on: "2031-06-01")
+    history = after_d_joins([leaves("b", on: opening_day), sale])
     expect run_command("-", input: history).stdout.contains("""
         Paid by  Amount
         a        ¥3,000
@@ -507,30 +500,37 @@ test "equipment is sold after its life has ended, for that day's users alone" wi
 
       Accounts
       """)
-    expect balances_of(history)[4] == "¥1,001 ¥14,500 ¥9,501 ¥6,000 ¥0"
+    expect balances_of(history).totals == [
+      "Cash in hand ¥1,001",
+      "Owed by households ¥14,500",
+      "Owed to households ¥9,501",
+      "Owed to suppliers ¥6,000",
+      "Pay now ¥0",
+    ]
   })
 }
 
 test "a price that can't be entered is pointed out" with scenarios {
   with_tool(() => {
     (price, message) = each(
-      ("0", "events[1]: the old router has to be sold for at least ¥1"),
-      ("-1", `"events[1].sold_for": must be at least 0`),
-      ("9223372036854775807", "events[1]: the amounts add up to more yen than can be counted"),
+      (0, "events[1]: the old router has to be sold for at least ¥1"),
+      (-1, `"events[1].sold_for": must be at least 0`),
+      (Int.max_value(), "events[1]: the amounts add up to more yen than can be counted"),
       (
-        "80000",
+        80_000,
         "events[1]: the users of router could get back more than they put in, if it's sold for "
           + "over ¥36,146",
       ),
     )
-    expect run_command("-", input: after_d_joins([sold_router(price)])) == refusal(message)
+    expect run_command("-", input: after_d_joins([new_router(20_000, sold_for: price)]))
+      == refusal(message)
   })
 }
 
 test "a part that nobody uses can be replaced, but not sold" with scenarios {
   with_tool(() => {
-    sale = `"part": "west", "cost": 5000, "life_years": 10, "paid_by": {"a": 5000}, "sold_for": 500`
-    history = after_d_joins([event("leave", `"household": "c"`), event("replace", sale)])
+    sale = new_equipment("west", 5000, 10, paid_by: `{"a": 5000}`, sold_for: 500, on: opening_day)
+    history = after_d_joins([leaves("c", on: opening_day), sale])
     expect run_command("-", input: history)
       == refusal("events[2]: nobody uses west, so there's nobody to refund for its sale")
     expect run_command("-", input: history.replace(`, "sold_for": 500`, "")).exit_code == 0
@@ -548,19 +548,6 @@ test "an installation or a founding part can't have sold_for" with scenarios {
   })
 }
 
-fn in_may(kind: Str, fields: Str) -> Text { event(kind, fields, "2021-05-01") }
-
-fn joins(household: Str, at: Str = "east") -> Text {
-  in_may("join", "\"household\": \"{household}\", \"at\": \"{at}\"")
-}
-
-fn leaves(household: Str) -> Text { in_may("leave", "\"household\": \"{household}\"") }
-
-fn d_pays() -> Text { in_may("receive", `"from": {"d": 11827}`) }
-
-// d joins a month after the founding, and pays its whole fee, before these events.
-fn after_d_pays(events: [Text]) -> Text { small_building([joins("d"), d_pays()] + events) }
-
 fn repeats(index: Int, earlier: Int) -> CommandResult {
   refusal("events[{index}]: it's the same in every field as events[{earlier}]")
 }
@@ -568,54 +555,49 @@ fn repeats(index: Int, earlier: Int) -> CommandResult {
 test "a receipt that's pasted twice stops the statement and every report" with scenarios {
   with_tool(() => {
     command = each("-", "- --balances", "- --balances --on 2021-04-01", "- --household a")
-    expect run_command(command, input: after_d_pays([d_pays()])) == repeats(2, 1)
+    expect run_command(command, input: after_paid_join_in_may([receipt(`{"d": 11827}`)]))
+      == repeats(2, 1)
   })
 }
 
 test "a copy is refused in any order of fields or names, whatever lies between" with scenarios {
   with_tool(() => {
-    to_suppliers = in_may("pay_supplier", `"amount": 1000`)
-    in_full = in_may("pay_out", `"to": {"a": 4438}`)
+    to_suppliers = supplier_payment(1000)
+    in_full = payout(`{"a": 4438}`)
     cases: List<(List<Text>, Int)> = [
-      ([leaves("b"), d_pays()], 1),
+      ([leaves("b"), receipt(`{"d": 11827}`)], 1),
       ([`{"from": {"d": 11827}, "event": "receive", "date": "2021-05-01"}`], 1),
-      (
-        [
-          in_may("pay_out", `"to": {"a": 100, "b": 200}`),
-          in_may("pay_out", `"to": {"b": 200, "a": 100}`),
-        ],
-        2,
-      ),
-      ([sold_router("8000"), sold_router("8000")], 2),
-      ([new_router(`"cost": 20000`), to_suppliers, to_suppliers], 3),
+      ([payout(`{"a": 100, "b": 200}`), payout(`{"b": 200, "a": 100}`)], 2),
+      ([new_router(20_000, sold_for: 8000), new_router(20_000, sold_for: 8000)], 2),
+      ([new_router(20_000), to_suppliers, to_suppliers], 3),
       // The books would refuse these two as well, but without pointing to the original.
       ([in_full, in_full], 2),
-      ([event("leave", `"household": "b"`, "2021-06-01"), d_pays()], 1),
+      ([leaves("b", on: "2021-06-01"), receipt(`{"d": 11827}`)], 1),
     ]
     (events, original) = cases[each(0..cases.size)]
-    expect run_command("-", input: after_d_pays(events)) == repeats(events.size + 1, original)
+    expect run_command("-", input: after_paid_join_in_may(events))
+      == repeats(events.size + 1, original)
   })
 }
 
 test "a copy with any difference still counts, and other kinds of entry may repeat" with scenarios {
   with_tool(() => {
     (history, cash) = each(
-      (after_d_pays([d_pays().replace("05-01", "05-02")]), "¥23,654"),
-      (after_d_pays([in_may("receive", `"from": {"d": 11826}`)]), "¥23,653"),
-      (after_d_pays([in_may("receive", `"from": {"d": 11827, "a": 1}`)]), "¥23,655"),
-      (after_d_pays([leaves("d"), joins("d"), leaves("d")]), "¥11,827"),
-      (after_d_pays([new_router(`"cost": 20000`), sold_router("8000")]), "¥19,827"),
+      (after_paid_join_in_may([receipt(`{"d": 11827}`, on: "2021-05-02")]), "¥23,654"),
+      (after_paid_join_in_may([receipt(`{"d": 11826}`)]), "¥23,653"),
+      (after_paid_join_in_may([receipt(`{"d": 11827, "a": 1}`)]), "¥23,655"),
+      (after_paid_join_in_may([leaves("d"), joins("d", "east"), leaves("d")]), "¥11,827"),
+      (after_paid_join_in_may([new_router(20_000), new_router(20_000, sold_for: 8000)]), "¥19,827"),
     )
-    rows = balances_of(history)
-    expect rows[rows.size - 1].starts_with("{cash} ")
+    expect balances_of(history).totals[0] == "Cash in hand {cash}"
   })
 }
 
-fn a_is_paid() -> Text { event("pay_out", `"to": {"a": 4438}`, "2021-06-01") }
+fn a_is_paid() -> Text { payout(`{"a": 4438}`, on: "2021-06-01") }
 
 test "no payout is proposed if any entry comes after the report's day" with scenarios {
   with_tool(() => {
-    history = after_d_pays([each(a_is_paid(), event("leave", `"household": "c"`, "2021-06-01"))])
+    history = after_paid_join_in_may([each(a_is_paid(), leaves("c", on: "2021-06-01"))])
     command = "- --balances --on 2021-05-31" + each("", " --minimum 3000")
     report = """
       Balances on 2021-05-31
@@ -641,7 +623,7 @@ test "no payout is proposed if any entry comes after the report's day" with scen
 test "a payout is proposed from the day of the last entry on" with scenarios {
   with_tool(() => {
     command = "- --balances" + each("", " --on 2021-06-01", " --on 2022-01-01")
-    expect run_command(command, input: after_d_pays([a_is_paid()])).stdout.ends_with("""
+    expect run_command(command, input: after_paid_join_in_may([a_is_paid()])).stdout.ends_with("""
         Household  Owes  Is owed  Pay now
         b            ¥0   ¥4,439   ¥4,439
         c            ¥0   ¥2,950   ¥2,950
@@ -659,7 +641,7 @@ test "a payout is proposed from the day of the last entry on" with scenarios {
 
 test "a past day's notice says nothing of later entries" with scenarios {
   with_tool(() => {
-    expect notice_of(after_d_pays([a_is_paid()]), "a --on 2021-05-31") == """
+    expect notice_of(after_paid_join_in_may([a_is_paid()]), "a --on 2021-05-31") == """
       On 2021-05-31, a is owed ¥4,438
 
         Date        Entry            Amount  Balance
@@ -669,13 +651,18 @@ test "a past day's notice says nothing of later entries" with scenarios {
   })
 }
 
+fn listed_for_nothing(payer: Str) -> Text {
+  new_router(20_000, paid_by: "\{\"a\": 20000, \"{payer}\": 0}")
+}
+
 test "a household can't come back, or pay, under another dash" with scenarios {
   with_tool(() => {
     dash =
       each("\u{30fc}\u{2010}\u{2011}\u{2012}\u{2013}\u{2014}\u{2015}\u{2212}\u{ff70}".char_list())
     name = "2{dash}1"
-    payment = new_router(`"cost": 20000, "paid_by": {"a": 20000, "WHO": 0}`.replace("WHO", name))
-    history = small_building([joins("2-1"), leaves("2-1"), each(joins(name), payment)])
+    payment = listed_for_nothing(name)
+    history =
+      small_building([joins("2-1", "east"), leaves("2-1"), each(joins(name, "east"), payment)])
     expect run_command("-", input: history) == refusal(
       "events[2]: the names \"2-1\" and \"{name}\" differ only in width, case, dashes, spaces or "
         + "invisible characters"
@@ -686,7 +673,7 @@ test "a household can't come back, or pay, under another dash" with scenarios {
 test "a dash isn't dropped, and the kanji for one isn't a dash" with scenarios {
   with_tool(() => {
     names = ["2-1", "21", "2--1", "2\u{4e00}1", "\u{30fc}"]
-    run = run_command("-", input: small_building(names.map(name => joins(name))))
+    run = run_command("-", input: small_building(names.map(name => joins(name, "east"))))
     accounts = run.stdout.lines().last_items(names.size).map(row => "{row.trim().cut(' ').0}")
     expect run.exit_code == 0 and accounts.join(" ") == names.join(" ")
   })
@@ -696,21 +683,19 @@ test "an invisible name is refused wherever an empty one is" with scenarios {
   with_tool(() => {
     blank = each("\u{200e}", "\u{ad}", "\u{3164}", "\u{200e} \u{ad}")
     history = each(
-      small_building([]).replace(`"c"`, `"WHO"`),
-      small_building([joins("WHO")]),
-      small_building([new_router(`"cost": 20000, "paid_by": {"a": 20000, "WHO": 0}`)]),
-      small_building([
-        in_may("install", `"part": "WHO", "upstream": "east", "cost": 0, "life_years": 5`),
-      ]),
+      small_building([]).replace(`"c"`, "\"{blank}\""),
+      small_building([joins(blank, "east")]),
+      small_building([listed_for_nothing(blank)]),
+      small_building([installation(blank, "east", cost: 0, life_years: 5)]),
     )
-    run = run_command("-", input: history.replace("WHO", blank))
+    run = run_command("-", input: history)
     expect run.exit_code == 1 and run.stdout == "" and run.stderr.contains("can't be blank")
   })
 }
 
 test "a visible name may have an invisible character" with scenarios {
   with_tool(() => {
-    run = run_command("-", input: small_building([joins("d\u{200e}")]))
+    run = run_command("-", input: small_building([joins("d\u{200e}", "east")]))
     expect run.exit_code == 0 and run.stdout.contains(" joins at east for ¥11,827\n")
   })
 }
