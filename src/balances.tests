@@ -47,7 +47,8 @@ test "the balances are printed in place of the statement" with scenarios {
   })
 }
 
-test "the example's balances, with no cash recorded" with scenarios {
+test "with no cash recorded, the example's fees, bills and refunds are all still owed"
+    with scenarios {
   with_tool(() => {
     expect run_command("history.json --balances").stdout.starts_with("Balances on 2026-09-15\n")
     shown = balances_of(example)

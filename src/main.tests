@@ -13,14 +13,14 @@ pub fn refusal(message: Str) -> CommandResult {
   CommandResult { exit_code: 1, stderr: "latecomers: {message}\n" }
 }
 
-test "the example's statement, from a file or from standard input" with scenarios {
+test "the example's statement is printed from a file or from standard input" with scenarios {
   with_tool(() => {
     expect run_command("history.json") == CommandResult { stdout: expected }
     expect run_command("-", input: example) == CommandResult { stdout: expected }
   })
 }
 
-test "a file that can't be read" with scenarios {
+test "a file that can't be read exits with 2" with scenarios {
   with_tool(() => {
     expect run_command("x")
       == CommandResult { exit_code: 2, stderr: "latecomers: \"x\": no such file or folder\n" }

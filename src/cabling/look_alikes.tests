@@ -50,7 +50,7 @@ test "an entry that's refused for a name changes nothing, and leaves no name beh
   expect names_in(network) == ["a", "b", "c", "Fund"]
 }
 
-test "nor does one that's refused for something else" {
+test "an entry that's refused for an unknown part leaves no name behind" {
   var network = small_building()
   purchase = paid_by([("fund", 50)])
   drop = NewPart { name: "drop", upstream: "roof", purchase }

@@ -298,7 +298,7 @@ fn Order.purchase(self) -> Purchase {
 }
 
 // Part 0 meets the outside line. a and b are on part 1, and c is on part 2.
-fn small_building(bills: [Bill; 3]) -> Founding {
+fn two_switches(bills: [Bill; 3]) -> Founding {
   Founding {
     root: Order { bill: bills[0], life: 3 },
     branches: [(0, Order { bill: bills[1], life: 2 }), (0, Order { bill: bills[2], life: 1 })],
@@ -553,18 +553,18 @@ fn compare_history(founding: Founding, steps: [Step]) {
 }
 
 test "every fee, refund and payment matches the model" (bills: [Bill; 3], steps: List<Step>) {
-  compare_history(small_building(bills), steps)
+  compare_history(two_switches(bills), steps)
 }
 
-test "so they do for any tree and founders" (founding: Founding, steps: List<Step>) {
+test "the books match the model for any tree and founders" (founding: Founding, steps: List<Step>) {
   compare_history(founding, steps)
 }
 
-test "so they do when receipts have doubled the cash up to the limit" (steps: List<Step>) {
+test "the books match the model with the cash doubled up to the limit" (steps: List<Step>) {
   doubling = List.filled(64, CashStep.receive(Map.of_pairs([(:b, :all_cash(1))])))
   var all: List<Step> = [:replace(0, Order { bill: :split(each(0, 1)), life: 1 }), :cash(doubling)]
   all.extend(steps)
-  compare_history(small_building([:split(0), :split(0), :split(0)]), all)
+  compare_history(two_switches([:split(0), :split(0), :split(0)]), all)
 }
 
 test "after an equal founding, households that join on one day bear the same cost" (
@@ -572,7 +572,7 @@ test "after an equal founding, households that join on one day bear the same cos
   days: Days,
   leavers: List<Who>,
 ) {
-  founding = small_building([:split(costs[0]), :split(costs[1]), :split(costs[2])])
+  founding = two_switches([:split(costs[0]), :split(costs[1]), :split(costs[2])])
   var (network, model) = found_both(founding) else panic("every part has a user")
   take_step(edit network, edit model, :wait(days))
   for who in leavers { take_step(edit network, edit model, :leave(who)) }
@@ -604,5 +604,5 @@ test "the odd yen match the model, whoever was listed for ¥0" (listed: List<Who
   }
 
   first = if listing is :at_founding { order.bill } else { Bill.split(0) }
-  compare_history(small_building([first, :split(0), :split(0)]), all)
+  compare_history(two_switches([first, :split(0), :split(0)]), all)
 }

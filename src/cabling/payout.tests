@@ -2,7 +2,7 @@ import ./helpers { after_d_joins, after_first_payments, amounts, opening_day, sm
 import ./network { Network }
 import ./purchase { Purchase }
 
-fn after_d_pays(amount: Yen) -> Network {
+fn after_receipt_from_d(amount: Yen) -> Network {
   var network = after_d_joins()
   network.receive(opening_day, amounts([("d", amount)]))
   network
@@ -11,18 +11,18 @@ fn after_d_pays(amount: Yen) -> Network {
 test "nothing is proposed without cash" { expect after_d_joins().proposed_payout().is_empty() }
 
 test "a household that the cash doesn't cover is passed over, and a smaller one is paid" {
-  expect after_d_pays(8000).proposed_payout() == amounts([("a", 4500), ("c", 3000)])
-  expect after_d_pays(7500).proposed_payout() == amounts([("a", 4500), ("c", 3000)])
-  expect after_d_pays(7499).proposed_payout() == amounts([("a", 4500)])
+  expect after_receipt_from_d(8000).proposed_payout() == amounts([("a", 4500), ("c", 3000)])
+  expect after_receipt_from_d(7500).proposed_payout() == amounts([("a", 4500), ("c", 3000)])
+  expect after_receipt_from_d(7499).proposed_payout() == amounts([("a", 4500)])
 }
 
 test "a household that paid too much is paid back" {
-  expect after_d_pays(13_000).proposed_payout()
+  expect after_receipt_from_d(13_000).proposed_payout()
     == amounts([("a", 4500), ("b", 4500), ("c", 3000), ("d", 1000)])
 }
 
 test "the minimum is only for households that are connected" {
-  var network = after_d_pays(8000)
+  var network = after_receipt_from_d(8000)
   expect network.proposed_payout(3000) == amounts([("a", 4500), ("c", 3000)])
   expect network.proposed_payout(3001) == amounts([("a", 4500)])
   network.leave(opening_day, "c")

@@ -18,13 +18,13 @@ test "width, case, whitespace and invisible characters don't change a name's loo
   expect look_of(name) == look_of(other)
 }
 
-test "nor does typing a mark apart from its letter" {
+test "typing a mark apart from its letter doesn't change a name's look" {
   expect look_of(each("ｺﾞﾄｳ", "コ\u{3099}トウ", "コ゛トウ", "ｺ ﾞﾄｳ")) == look_of("ゴトウ")
   expect look_of("Rene\u{200b}\u{301}") == look_of("RENÉ")
   expect look_of("\u{390}") == look_of("\u{3aa}\u{301}")
 }
 
-test "any other difference does" {
+test "names with different letters, digits or marks don't look alike" {
   (name, other) = each(
     ("105", "150"),
     ("101", "101b"),
