@@ -1,10 +1,10 @@
 // What the command prints for `--balances`.
 import server/scenarios { CommandResult, run_command }
 import ./histories {
-  after_d_joins, after_first_payments, after_paid_join_in_may, example, leaves, new_router,
-  opening_day, payout, receipt, supplier_payment,
+  after_d_joins, after_first_payments, after_paid_join_in_may, example, joins, leaves, new_router,
+  opening_day, payout, receipt, small_building, supplier_payment,
 }
-import ./main { with_tool }
+import ./main { refusal, with_tool }
 
 // The rows of the report's two tables, with single spaces. A household's has what it owes, what
 // it's owed and what to pay it now.
@@ -134,6 +134,37 @@ test "the treasurer gets the price even if the new equipment was paid directly" 
   })
 }
 
+test "a sale that covers the bills leaves no balance, and its price for the suppliers"
+    with scenarios {
+  with_tool(() => {
+    expect balances_of(small_building([new_router(9000, sold_for: 9000)])) == Report {
+      households: [],
+      totals: [
+        "Cash in hand ¥9,000",
+        "Owed by households ¥0",
+        "Owed to households ¥0",
+        "Owed to suppliers ¥9,000",
+        "Pay now ¥0",
+      ],
+    }
+  })
+}
+
+test "a payout may spend the cash that the proposal sets aside for suppliers" with scenarios {
+  with_tool(() => {
+    var events: List<Text> = [joins("d", "east"), receipt(`{"d": 4000}`), new_router(4000)]
+    proposed = balances_of(small_building(events))
+    expect proposed.households[0] == "a ¥0 ¥3,438 ¥0" and proposed.totals.has("Pay now ¥0")
+
+    events.push(payout(`{"a": 3438}`))
+    expect balances_of(small_building(events)).totals.has("Cash in hand ¥562")
+
+    events.push(supplier_payment(4000))
+    expect run_command("-", input: small_building(events))
+      == refusal("events[4]: the cash in hand is only ¥562")
+  })
+}
+
 test "the minimum is for households that are connected on the report's date" with scenarios {
   with_tool(() => {
     from_d = receipt(`{"d": 8000}`, on: opening_day)
@@ -147,6 +178,17 @@ test "the minimum is for households that are connected on the report's date" wit
     expect balances_of(history, "--minimum 3001 --on 2021-05-01").households[2]
       == "c ¥0 ¥3,000 ¥3,000"
     expect balances_of(history, "--minimum 3001").households[2] == "c ¥0 ¥3,000 ¥3,000"
+  })
+}
+
+test "of two minimums, the last one counts" with scenarios {
+  with_tool(() => {
+    lower = balances_of(after_paid_join_in_may([]), "--minimum 5000 --minimum 3000")
+    expect lower.households == ["a ¥0 ¥4,438 ¥4,438", "b ¥0 ¥4,439 ¥4,439", "c ¥0 ¥2,950 ¥0"]
+    expect lower.totals.has("Pay now ¥8,877")
+
+    higher = balances_of(after_paid_join_in_may([]), "--minimum 3000 --minimum 5000")
+    expect higher.totals.has("Pay now ¥0")
   })
 }
 

@@ -1,7 +1,7 @@
 // The command's input and options. These tests, and the others that use `with_tool`, run the real
 // main on a simulated machine.
 import server/scenarios { CommandResult, run_command }
-import ./histories { example }
+import ./histories { example, small_building }
 
 const expected: Str = embed "../examples/sakura-heights.txt"
 
@@ -17,6 +17,39 @@ test "the example's statement is printed from a file or from standard input" wit
   with_tool(() => {
     expect run_command("history.json") == CommandResult { stdout: expected }
     expect run_command("-", input: example) == CommandResult { stdout: expected }
+  })
+}
+
+test "a history needs no events field" with scenarios {
+  with_tool(() => {
+    history = small_building([]).cut_text(`, "events"`).0 + "}"
+    expect run_command("-", input: history).stdout == """
+      2021-04-01  The network is founded for ¥54,000
+
+        Paid by   Amount
+        a        ¥16,500
+        b        ¥16,500
+        c        ¥21,000
+
+      Accounts
+
+        Household     Paid  Refunded  Net cost  Connected
+        a          ¥16,500        ¥0   ¥16,500        yes
+        b          ¥16,500        ¥0   ¥16,500        yes
+        c          ¥21,000        ¥0   ¥21,000        yes
+
+      """
+    expect run_command("- --balances", input: history).stdout == """
+      Balances on 2021-04-01
+
+        Total               Amount
+        Cash in hand            ¥0
+        Owed by households      ¥0
+        Owed to households      ¥0
+        Owed to suppliers       ¥0
+        Pay now                 ¥0
+
+      """
   })
 }
 

@@ -2,11 +2,11 @@
 import server/scenarios { run_command }
 import ./histories {
   after_d_joins, after_first_payments, after_paid_join_in_may, example, example_with, moves,
-  new_router, payout,
+  new_equipment, new_router, payout, small_building,
 }
 import ./main { with_tool }
 
-fn notice_of(history: Str, options: Str) -> Text {
+pub fn notice_of(history: Str, options: Str) -> Text {
   run = run_command("- --household {options}", input: history)
   expect run.exit_code == 0
   run.stdout
@@ -59,6 +59,23 @@ test "a notice shows a move, and has no table until the balance has changed" wit
   })
 }
 
+test "a mover's notice leaves out a switch that was replaced and sold while it was away"
+    with scenarios {
+  with_tool(() => {
+    sale = new_equipment("east", 6000, life_years: 10, sold_for: 1000)
+    history = small_building([moves("a", "west"), sale, moves("a", "east")])
+    expect notice_of(history, "a") == """
+      On 2021-05-01, a owes ¥7,463
+
+        Date        Entry             Amount  Balance
+        2021-05-01  a moves to west  -¥4,463  -¥4,463
+        2021-05-01  a moves to east  -¥3,000  -¥7,463
+
+      """
+    expect notice_of(history, "b").starts_with("On 2021-05-01, b owes ¥2,000\n")
+  })
+}
+
 test "a sale shares its replacement's row in a notice" with scenarios {
   with_tool(() => {
     history = after_d_joins([new_router(20_000, sold_for: 8000)])
@@ -78,6 +95,13 @@ test "a notice shows a sale even if the new equipment was paid directly" with sc
     history = after_d_joins([new_router(20_000, paid_by: `{"a": 20000}`, sold_for: 8000)])
     expect notice_of(history, "c")
       .ends_with("  2021-05-01  router is replaced, and the old one sold  ¥2,000   ¥5,000\n")
+  })
+}
+
+test "a notice leaves out a replacement whose bill equals the share of its sale" with scenarios {
+  with_tool(() => {
+    history = small_building([new_router(9000, sold_for: 9000)])
+    expect notice_of(history, "a") == "On 2021-05-01, a owes nothing\n"
   })
 }
 

@@ -2,9 +2,11 @@
 import server/scenarios { CommandResult, run_command }
 import ./balances { balances_of }
 import ./histories {
-  after_paid_join_in_may, joins, leaves, new_router, payout, receipt, supplier_payment,
+  after_paid_join_in_may, joins, leaves, new_router, payout, receipt, small_building,
+  supplier_payment,
 }
 import ./main { refusal, with_tool }
+import ./notices { notice_of }
 
 fn copy_refusal(index: Int, earlier: Int) -> CommandResult {
   refusal("events[{index}]: it's the same in every field as events[{earlier}]")
@@ -38,6 +40,14 @@ test "a copy is refused in any order of fields or names, whatever lies between" 
   })
 }
 
+test "a replacement with a null sold_for is a copy of one without it" with scenarios {
+  with_tool(() => {
+    with_null = new_router(20_000).trim_suffix("}") + `, "sold_for": null}`
+    expect run_command("-", input: small_building([new_router(20_000), with_null]))
+      == copy_refusal(1, 0)
+  })
+}
+
 test "a copy with any difference still counts, and other kinds of entry may repeat" with scenarios {
   with_tool(() => {
     (history, cash) = each(
@@ -48,5 +58,18 @@ test "a copy with any difference still counts, and other kinds of entry may repe
       (after_paid_join_in_may([new_router(20_000), new_router(20_000, sold_for: 8000)]), "¥19,827"),
     )
     expect balances_of(history).totals[0] == "Cash in hand {cash}"
+  })
+}
+
+test "a receipt and a payout of the same amount aren't copies" with scenarios {
+  with_tool(() => {
+    expect notice_of(small_building([receipt(`{"a": 100}`), payout(`{"a": 100}`)]), "a") == """
+      On 2021-05-01, a owes nothing
+
+        Date        Entry     Amount  Balance
+        2021-05-01  Received    ¥100     ¥100
+        2021-05-01  Paid out   -¥100       ¥0
+
+      """
   })
 }

@@ -42,6 +42,17 @@ test "a move along the household's own path is free, and so is the move back" {
   expect network.accounts() == small_building().accounts()
 }
 
+test "a mover that comes back to a switch that was replaced and sold pays a share of the new one" {
+  var network = small_building()
+  date = day("2021-05-01")
+  expect network.move(date, "a", "west").fee == 4463
+  replaced = network.replace(date, "east", Purchase { cost: 6000, life_years: 10 }, sold_for: 1000)
+  expect replaced.payments == amounts([("b", 6000)]) and replaced.refunds == amounts([("b", 1000)])
+
+  back = network.move(date, "a", "east")
+  expect back.fee == 3000 and back.refunds == amounts([("b", 3000)])
+}
+
 test "a move that makes no sense is refused, and changes nothing" {
   var network = without_b()
   expect network.move(opening_day, each("b", "z", "A"), "west") fails :not_connected(_)

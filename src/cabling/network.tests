@@ -67,6 +67,14 @@ test "a newcomer pays for their own path, and refunds those who paid for it" {
     == [("a", 16_500, 4500), ("b", 16_500, 4500), ("c", 21_000, 3000), ("d", 12_000, 0)]
 }
 
+test "a join on a copy quotes the fee, and leaves the original alone" {
+  var network = small_building()
+  var draft = copy network
+  quote = draft.join(day("2021-05-01"), "d", "east")
+  expect quote.fee == 11_827 and network.accounts().size == 3
+  expect network.join(day("2021-05-01"), "d", "east") == quote
+}
+
 test "each part is valued by its own age" {
   var network = small_building()
   charges = network.join(day("2026-04-01"), "d", "west").charges
@@ -149,6 +157,15 @@ test "a replacement is paid for by the part's users, and starts a new life" {
   expect network.replace(date, "router", Purchase { cost: 60_001, life_years: 5 }).payments
     == amounts([("a", 30_001), ("c", 30_000)])
   expect network.join(date, "d", "router").refunds == amounts([("a", 10_000), ("c", 10_000)])
+}
+
+test "a part that was replaced for ¥0 is free to join" {
+  var network = small_building()
+  date = day("2021-05-01")
+  _ = network.replace(date, "router", Purchase { cost: 0, life_years: 5 })
+  settlement = network.join(date, "d", "east")
+  expect settlement.charges["router"] == Charge { value: 0, users: 4, fee: 0, refunds: amounts([]) }
+  expect settlement.fee == 2975 and settlement.refunds == amounts([("a", 1487), ("b", 1488)])
 }
 
 test "a newcomer who paid for their own cable isn't charged for it again" {
