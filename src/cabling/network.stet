@@ -9,15 +9,16 @@ import ./households {
 import ./money { Amounts, Name, Yen, amount_for }
 import ./part { Part }
 import ./parts {
-  Parts, Settlement, all_have_accounts, are_valued_by, covers_refunds, has_right_users,
-  has_same_stakes, has_stake_in, refunds_in, release, renew, settle, total_paid, total_refunded,
-  total_sunk, totals_of, users_follow_move, users_follow_plug, worth_of,
+  Parts, Settlement, all_have_accounts, are_valued_by, has_right_users, has_same_stakes,
+  has_stake_in, refunds_in, release, renew, settle, total_paid, total_refunded, totals_of,
+  users_follow_move, users_follow_plug, worth_of,
 }
 import ./payout { Creditor, propose }
 import ./problem { Problem }
 import ./purchase { Purchase }
 import ./sale { can_sell, is_shared_evenly, share_price }
 import ./spellings { Spellings, has_look_alikes, look_alike }
+import ./sunk_cost { nobody_can_profit, sunk_cost_spec, total_sunk }
 import ./tree { Tree }
 
 // Each of these has its entries or figures, and then the spec functions that describe them.
@@ -38,8 +39,8 @@ pub type Network {
   claim every name: Name { @parts.has(name) == @tree.upstream.has(name) }
   claim are_on_tree(@households, @tree)
   claim are_valued_by(@parts, @today)
-  // Nobody gets back more than they put in, whoever joins later.
-  claim covers_refunds(@parts, @today)
+  // Nobody gets back more than they put in, whoever joins later. sunk_cost.stet explains how.
+  claim nobody_can_profit(@parts, @today)
   claim all_have_accounts(@parts, @households)
   // A part's users are just the connected households whose path runs through it.
   claim has_right_users(@parts, @households, @tree)

@@ -3,6 +3,7 @@ import time { Date }
 import ./division { Holder }
 import ./equipment { Equipment }
 import ./money { Amounts, Name, Yen, amount_for, apportion, is_in_proportion }
+import ./sunk_cost { sunk_cost_spec }
 
 pub type Part {
   pub readonly equipment: Equipment,
@@ -94,8 +95,8 @@ pub fn Part.new(equipment: Equipment, users: [Name], payments: Amounts) -> Part 
   claim result.equipment == equipment and result.valued_on == equipment.installed
   claim every name: Name { result.paid_by(name) == amount_for(payments, name) }
   claim every name: Name { result.refunded_to(name) == 0 }
-  claim every name: Name { result.sunk_by(name, equipment.installed) == 0 } by {
-    fresh_stakes_have_full_worth(result)
+  claim every name: Name { sunk_cost_spec(result, name, equipment.installed) == 0 } by {
+    sunk_cost.fresh_stakes_have_full_worth(result)
   }
 
   claim result.is_owned_by(payments)
@@ -131,7 +132,7 @@ pub fn Part.replace(edit self, equipment: Equipment, payments: Amounts, refunds:
   }
 
   claim every name: Name {
-    @sunk_by(name, equipment.installed)
+    sunk_cost_spec(self, name, equipment.installed)
       == (old self).paid_by(name) - (old self).refunded_to(name) - amount_for(refunds, name)
   }
 
@@ -145,7 +146,7 @@ pub fn Part.replace(edit self, equipment: Equipment, payments: Amounts, refunds:
   refund_sale(edit @holdings, refunds)
   @valued_on = equipment.installed
   @equipment = equipment
-  proof fresh_stakes_have_full_worth(self)
+  proof sunk_cost.fresh_stakes_have_full_worth(self)
 }
 
 pub fn Part.admit(edit self, newcomer: Name, date: Date) -> Charge {
@@ -178,7 +179,7 @@ pub fn Part.admit(edit self, newcomer: Name, date: Date) -> Charge {
   prove holders[seat].stake <= (old self).stake_of(newcomer)
   shares = division.divide(holders, seat)
   spec seated = @holdings
-  refunds = pay_out(edit @holdings, shares.refunds)
+  refunds = refund_from_stakes(edit @holdings, shares.refunds)
   spec share = value / users
   prove division.equal_share(holders) == share
   proof users_come_first(seated, holders, shares.refunds, refunds, share)
@@ -248,26 +249,10 @@ pub fn Part.paid_by(self, household: Name) -> Yen { holding_of(@holdings, househ
 
 pub fn Part.refunded_to(self, household: Name) -> Yen { holding_of(@holdings, household).refunded }
 
-// What the household has paid for the part, and can't get back from newcomers. It's below zero if
-// a sale has refunded it more than that.
-pub fn Part.sunk_cost(self, household: Name, date: Date) -> Int {
-  require @valued_on <= date
-  claim result == @sunk_by(household, date)
+pub fn Part.stake(self, household: Name) -> Yen {
+  claim result == @stake_of(household)
 
-  @paid_by(household) - @refunded_to(household) - @refundable(household, date)
-}
-
-// The most that newcomers could still refund the household for this equipment.
-// This rounds up, since any stake may get an odd yen when the stakes are next written down. Writing
-// them down now would change those odd yen, and so a later fee.
-pub fn Part.refundable(self, household: Name, date: Date) -> Yen {
-  require @valued_on <= date
-  claim result == @stake_worth(household, date)
-
-  stake = holding_of(@holdings, household).stake
-  if stake == 0 { return 0 }
-  stake.mul_div(@equipment.value_on(date), @equipment.value_on(@valued_on), :ceiling)
-    else panic("a stake is part of the value, which never rises")
+  holding_of(@holdings, household).stake
 }
 
 // What a household has paid toward the present equipment, less what it has got back and its part
@@ -275,30 +260,6 @@ pub fn Part.refundable(self, household: Name, date: Date) -> Yen {
 pub spec fn Part.stake_of(self, household: Name) -> Int { holding_of(@holdings, household).stake }
 
 pub spec fn Part.total_stake(self) -> Int { total_stake(@holdings) }
-
-// What the household's stake is worth on a later date, rounded up.
-pub spec fn Part.stake_worth(self, household: Name, date: Date) -> Int {
-  if date < @valued_on { return @stake_of(household) }
-  portion(@stake_of(household), @equipment.value_on(date), @equipment.value_on(@valued_on))
-}
-
-pub spec fn Part.sunk_by(self, household: Name, date: Date) -> Int {
-  opaque
-  @paid_by(household) - @refunded_to(household) - @stake_worth(household, date)
-}
-
-pub proof fn sunk_cost_never_falls(part: Part, household: Name, earlier: Date, later: Date) {
-  require part.valued_on <= earlier <= later
-  claim part.sunk_by(household, earlier) <= part.sunk_by(household, later)
-  claim part.sunk_by(household, later) <= part.paid_by(household) - part.refunded_to(household)
-
-  equipment.value_never_rises(part.equipment, earlier, later)
-}
-
-pub proof fn same_money_sinks_alike(part: Part, earlier: Part, household: Name, date: Date) {
-  require part.has_same_money(earlier)
-  claim part.sunk_by(household, date) == earlier.sunk_by(household, date)
-}
 
 pub spec fn Part.has_same_stakes(self, earlier: Part) -> Bool {
   @equipment == earlier.equipment
@@ -331,35 +292,6 @@ fn holding_of(holdings: Holdings, household: Name) -> Holding {
 }
 
 spec fn total_stake(holdings: Holdings) -> Int { holdings.values().sum(holding => holding.stake) }
-
-// `stake / whole` of the value, rounded up.
-spec fn portion(stake: Int, value: Int, whole: Int) -> Int {
-  if whole <= 0 { 0 } else { (stake * value).ceil_div(whole) }
-}
-
-proof fn fresh_stakes_have_full_worth(part: Part) {
-  claim every name: Name {
-    part.stake_worth(name, part.valued_on) == part.stake_of(name)
-  }
-}
-
-// A fee buys a stake and a refund comes out of one, so neither lowers a sunk cost.
-pub proof fn admitting_keeps_sunk_costs(
-  part: Part,
-  earlier: Part,
-  newcomer: Name,
-  charge: Charge,
-  name: Name,
-) {
-  require earlier.valued_on <= part.valued_on and part.has_admitted(earlier, newcomer, charge)
-  require charge.value == earlier.equipment.value_on(part.valued_on)
-  require part.paid_by(name)
-    == earlier.paid_by(name) + if name == newcomer { charge.fee } else { 0 }
-  require part.refunded_to(name) == earlier.refunded_to(name) + amount_for(charge.refunds, name)
-  claim part.sunk_by(name, part.valued_on) >= earlier.sunk_by(name, part.valued_on)
-
-  fresh_stakes_have_full_worth(part)
-}
 
 spec fn has_same_users(holdings: Holdings, earlier: Holdings) -> Bool {
   every name: Name {
@@ -505,7 +437,7 @@ fn write_down(edit holdings: Holdings, value: Yen) {
 }
 
 // Takes each refund out of the holding at the same position.
-fn pay_out(edit holdings: Holdings, refunds: [Yen]) -> Amounts {
+fn refund_from_stakes(edit holdings: Holdings, refunds: [Yen]) -> Amounts {
   proved require refunds.size == holdings.size
   proved require every at, refund in refunds { refund <= holdings.value_at(at).stake }
   claim result.values().sum() == refunds.sum()

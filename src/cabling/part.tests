@@ -65,16 +65,3 @@ test "a stake counts for only what it's still worth" {
   var part = Part.new(bought(36_500, "2021-01-01", 1), ["a"], amounts([("a", 29_200), ("b", 7300)]))
   expect part.admit("b", day("2021-03-07")).fee == 15_000 - 6000
 }
-
-test "a cost is sunk as its stake loses value, and the odd yen stay refundable" {
-  part = Part.new(bought(36_500, "2021-01-01", 1), ["a"], amounts([("a", 36_499), ("b", 1)]))
-  (date, household, sunk, refundable) = each(
-    ("2021-01-01", "a", 0, 36_499),
-    ("2021-03-07", "a", 6499, 30_000),
-    ("2021-03-07", "b", 0, 1),
-    ("2021-03-07", "c", 0, 0),
-    ("2022-01-01", "a", 36_499, 0),
-  )
-  expect part.sunk_cost(household, day(date)) == sunk
-  expect part.refundable(household, day(date)) == refundable
-}

@@ -4,6 +4,9 @@ import ./equipment { Equipment }
 import ./households { Households, plug_of, relies_on }
 import ./money { Amounts, Name, Yen, add_amounts, amount_for }
 import ./part { Charge, Part }
+import ./sunk_cost {
+  nobody_can_profit, refundable_spec, sale_limit_spec, sunk_cost_spec, total_sunk,
+}
 import ./tree { Tree }
 
 pub type Parts = Map<Name, Part>
@@ -56,13 +59,13 @@ pub fn settle(edit parts: Parts, path: [Name], newcomer: Name, date: Date) -> Se
       == total_refunded(old parts, name) + amount_for(result.refunds, name)
   }
 
-  claim if covers_refunds(old parts, date) { covers_refunds(parts, date) }
+  claim if nobody_can_profit(old parts, date) { nobody_can_profit(parts, date) }
 
   var fee: Yen = 0, refunds = Amounts(), charges = Map<Name, Charge>()
   for done, name in path {
     invariant charges.keys() == path[..done]
     invariant are_valued_by(parts, date)
-    invariant if covers_refunds(old parts, date) { covers_refunds(parts, date) }
+    invariant if nobody_can_profit(old parts, date) { nobody_can_profit(parts, date) }
     invariant every other: Name {
       charges.has(other) or identical(parts.get(other), (old parts).get(other))
     }
@@ -123,13 +126,13 @@ fn admit(edit parts: Parts, name: Name, newcomer: Name, date: Date) -> Charge {
       == total_refunded(old parts, other) + amount_for(result.refunds, other)
   }
 
-  claim if covers_refunds(old parts, date) { covers_refunds(parts, date) }
+  claim if nobody_can_profit(old parts, date) { nobody_can_profit(parts, date) }
 
   charge = parts[name].admit(newcomer, date)
   prove every other: Name {
-    parts[name].sunk_by(other, date) >= (old parts)[name].sunk_by(other, date)
+    sunk_cost_spec(parts[name], other, date) >= sunk_cost_spec((old parts)[name], other, date)
   } by {
-    part.admitting_keeps_sunk_costs(parts[name], (old parts)[name], newcomer, charge, other)
+    sunk_cost.admitting_keeps_sunk_costs(parts[name], (old parts)[name], newcomer, charge, other)
   }
 
   prove every other: Name {
@@ -191,8 +194,7 @@ pub fn renew(
 
   claim every other: Name {
     total_sunk(parts, other, equipment.installed)
-      == sunk_after_write_off(old parts, name, other, equipment.installed)
-        - amount_for(refunds, other)
+      == sale_limit_spec(old parts, name, other, equipment.installed) - amount_for(refunds, other)
   }
 
   claim every other: Name {
@@ -208,16 +210,17 @@ pub fn renew(
 
   parts[name].replace(equipment, payments, refunds)
   prove every other: Name {
-    parts[name].sunk_by(other, equipment.installed)
-      == (old parts)[name].sunk_by(other, equipment.installed)
-        + (old parts)[name].stake_worth(other, equipment.installed)
+    sunk_cost_spec(parts[name], other, equipment.installed)
+      == sunk_cost_spec((old parts)[name], other, equipment.installed)
+        + refundable_spec((old parts)[name], other, equipment.installed)
         - amount_for(refunds, other)
   }
 
   prove every other: Name {
-    total_sunk(parts, other, equipment.installed) - parts[name].sunk_by(other, equipment.installed)
+    total_sunk(parts, other, equipment.installed)
+        - sunk_cost_spec(parts[name], other, equipment.installed)
       == total_sunk(old parts, other, equipment.installed)
-        - (old parts)[name].sunk_by(other, equipment.installed)
+        - sunk_cost_spec((old parts)[name], other, equipment.installed)
   }
 }
 
@@ -307,72 +310,6 @@ pub spec fn total_paid(parts: Parts, household: Name) -> Int {
 pub spec fn total_refunded(parts: Parts, household: Name) -> Int {
   opaque
   parts.values().sum(part => part.refunded_to(household))
-}
-
-pub spec fn total_sunk(parts: Parts, household: Name, date: Date) -> Int {
-  opaque
-  parts.values().sum(part => part.sunk_by(household, date))
-}
-
-pub spec fn sunk_after_write_off(parts: Parts, sold: Name, household: Name, date: Date) -> Int {
-  total_sunk(parts, household, date)
-    + if parts.get(sold) is some(part) { part.stake_worth(household, date) } else { 0 }
-}
-
-// Nobody would get back more than they've paid, even if all their stakes were bought out that day.
-pub spec fn covers_refunds(parts: Parts, date: Date) -> Bool {
-  opaque
-  every name: Name { total_sunk(parts, name, date) >= 0 }
-}
-
-pub proof fn refunds_stay_covered(parts: Parts, earlier: Date, later: Date) {
-  require are_valued_by(parts, earlier) and covers_refunds(parts, earlier) and earlier <= later
-  claim covers_refunds(parts, later)
-
-  prove every name: Name {
-    total_sunk(parts, name, earlier) <= total_sunk(parts, name, later)
-  } by {
-    prove every books in parts.values() {
-      books.sunk_by(name, earlier) <= books.sunk_by(name, later)
-    } by {
-      part.sunk_cost_never_falls(books, name, earlier, later)
-    }
-  }
-}
-
-pub proof fn releasing_keeps_cover(parts: Parts, earlier: Parts, date: Date) {
-  require parts.keys() == earlier.keys() and covers_refunds(earlier, date)
-  require every name, books in earlier { parts[name].has_same_money(books) }
-  claim covers_refunds(parts, date)
-
-  prove every name: Name {
-    total_sunk(parts, name, date) == total_sunk(earlier, name, date)
-  } by {
-    prove every at in 0..parts.size {
-      parts.value_at(at).sunk_by(name, date) == earlier.value_at(at).sunk_by(name, date)
-    } by {
-      part.same_money_sinks_alike(parts.value_at(at), earlier.value_at(at), name, date)
-    }
-  }
-}
-
-proof fn sunk_is_within_net_cost(all: [Part], household: Name, date: Date) {
-  require every books in all { books.valued_on <= date }
-  claim all.sum(books => books.sunk_by(household, date))
-      + all.sum(books => books.refunded_to(household))
-    <= all.sum(books => books.paid_by(household))
-
-  if all.last() is some(last) {
-    sunk_is_within_net_cost(all[..all.size - 1], household, date)
-    part.sunk_cost_never_falls(last, household, date, date)
-  }
-}
-
-pub proof fn refunds_are_covered(parts: Parts, household: Name, date: Date) {
-  require are_valued_by(parts, date) and covers_refunds(parts, date)
-  claim 0 <= total_refunded(parts, household) <= total_paid(parts, household)
-
-  sunk_is_within_net_cost(parts.values(), household, date)
 }
 
 proof fn admitting_adds_user(

@@ -39,7 +39,7 @@ pub fn Network.join(edit self, date: Date, household: Name, at: Name) -> Settlem
     users_are_counted(self, name)
   }
 
-  proof parts.refunds_stay_covered(@parts, @today, date)
+  proof sunk_cost.waiting_brings_no_profit(@parts, @today, date)
   settlement = settle(edit @parts, path, household, date)
   @households[household] = at
   @spellings.add([household])
@@ -77,9 +77,9 @@ pub fn Network.leave(edit self, date: Date, household: Name) fails Problem {
   @check_date(date)
   at = @plugged_into(household) else fail Problem.not_connected(household)
   path = @tree.path_from(at) catch _ { panic("a household is plugged into a part of the tree") }
-  proof parts.refunds_stay_covered(@parts, @today, date)
+  proof sunk_cost.waiting_brings_no_profit(@parts, @today, date)
   release(edit @parts, path, household)
-  proof parts.releasing_keeps_cover(@parts, old @parts, date)
+  proof sunk_cost.leaving_brings_no_profit(@parts, old @parts, date)
   @households[household] = none
   proof users_follow_plug(
     @parts,
@@ -156,9 +156,9 @@ pub fn Network.move(edit self, date: Date, household: Name, to: Name) -> Settlem
       and lost.has(name) == (@is_using(household, name) and not @tree.leads_through(to, name))
   }
 
-  proof parts.refunds_stay_covered(@parts, @today, date)
+  proof sunk_cost.waiting_brings_no_profit(@parts, @today, date)
   release(edit @parts, lost, household)
-  proof parts.releasing_keeps_cover(@parts, old @parts, date)
+  proof sunk_cost.leaving_brings_no_profit(@parts, old @parts, date)
   spec released = @parts
   prove every name in gained { identical(released.get(name), (old @parts).get(name)) }
   settlement = settle(edit @parts, gained, household, date)

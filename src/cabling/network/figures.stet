@@ -23,7 +23,7 @@ pub fn Network.account(self, household: Name) -> Account {
   claim result.household == household and @is_account(result)
   claim result.refunded <= result.paid
 
-  proof parts.refunds_are_covered(@parts, household, @today)
+  proof sunk_cost.refunded_is_at_most_paid(@parts, household, @today)
   (paid, refunded) = totals_of(@parts, household)
   Account { household, is_connected: @plugged_into(household) is not none, paid, refunded }
 }
@@ -76,7 +76,7 @@ pub fn Network.balances(self) -> Balances {
   }
 
   prove every name: Name { @households.has(name) or @balance(name) == 0 } by {
-    parts.refunds_are_covered(@parts, name, @today)
+    sunk_cost.refunded_is_at_most_paid(@parts, name, @today)
   }
 
   var by_household = Map<Name, Int>()

@@ -85,7 +85,7 @@ pub fn Network.found(date: Date, new_parts: [NewPart], founders: [Connection]) -
     prove part.has_no_past()
     prove every i in 0..done { new_parts[i].name != new_part.name }
     prove not parts.has(new_part.name)
-    prove every name: Name { part.sunk_by(name, date) == 0 }
+    prove every name: Name { sunk_cost_spec(part, name, date) == 0 }
     parts[new_part.name] = part
     open_accounts(edit households, payments)
     turnover += equipment.cost

@@ -18,7 +18,7 @@ pub fn Network.receive(edit self, date: Date, from: Amounts) fails Problem {
   @check_date(date)
   @check_listed(from)
   turnover = turnover_after(@turnover, from)
-  proof parts.refunds_stay_covered(@parts, @today, date)
+  proof sunk_cost.waiting_brings_no_profit(@parts, @today, date)
   @cash_book.receive(from)
   @turnover = turnover
   @today = date
@@ -39,10 +39,10 @@ pub fn Network.pay_out(edit self, date: Date, to: Amounts) fails Problem {
 
   // A balance is at most what was put in, since no account shows more refunded than paid.
   prove every name: Name { @refunded_to(name) <= @paid_by(name) } by {
-    parts.refunds_are_covered(@parts, name, @today)
+    sunk_cost.refunded_is_at_most_paid(@parts, name, @today)
   }
 
-  proof parts.refunds_stay_covered(@parts, @today, date)
+  proof sunk_cost.waiting_brings_no_profit(@parts, @today, date)
   @cash_book.pay_out(to)
   @today = date
 }
@@ -61,7 +61,7 @@ pub fn Network.pay_supplier(edit self, date: Date, amount: Yen) fails Problem {
 
   @check_date(date)
   if amount < 1 { fail Problem.below_one_yen(none) }
-  proof parts.refunds_stay_covered(@parts, @today, date)
+  proof sunk_cost.waiting_brings_no_profit(@parts, @today, date)
   @cash_book.pay_supplier(amount)
   @today = date
 }

@@ -69,7 +69,7 @@ pub fn Network.replace(
     Amounts()
   }
 
-  proof parts.refunds_stay_covered(@parts, @today, date)
+  proof sunk_cost.waiting_brings_no_profit(@parts, @today, date)
   renew(edit @parts, name, equipment, payments, refunds)
   enter_payers(edit @households, edit @spellings, purchase, payments)
   @cash_book.replace(purchase.bills(payments), refunds)
@@ -110,7 +110,7 @@ pub fn Network.install(edit self, date: Date, new_part: NewPart) -> Amounts fail
     payments.has(payer) == new_part.purchase.listed_payers().has(payer)
   }
 
-  proof parts.refunds_stay_covered(@parts, @today, date)
+  proof sunk_cost.waiting_brings_no_profit(@parts, @today, date)
   @tree.add(new_part.name, new_part.upstream)
   @parts[new_part.name] = Part.new(equipment, [], payments)
   prove every household: Name {
