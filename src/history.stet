@@ -71,16 +71,33 @@ pub fn Event.date(self) -> Date {
 }
 
 // Something that happened, with the money that it moved.
-pub type Entry =
-  | founded(Date, Amounts)
-  | joined(Join, Settlement)
-  | moved(Move, Settlement)
-  | left(Leave)
-  | replaced(Replace, Replacement)
-  | installed(Install, Amounts)
-  | received(Date, Amounts)
-  | paid_out(Date, Amounts)
-  | paid_supplier(PaySupplier)
+pub data Entry { date: Date, kind: EntryKind }
+
+pub type EntryKind =
+  | founded(payments: Amounts)
+  | joined(household: Name, at: Name, Settlement)
+  | moved(household: Name, to: Name, Settlement)
+  | left(household: Name)
+  | replaced(part: Name, Replacement, sold_for: Yen?)
+  | installed(part: Name, payments: Amounts)
+  | received(from: Amounts)
+  | paid_out(to: Amounts)
+  | paid_supplier(amount: Yen)
+
+// What happened, in words, without its date or its amounts.
+pub fn Entry.caption(self) -> Text {
+  match @kind {
+    :founded(_) => "The network is founded"
+    :joined(household, at, _) => "{household} joins at {at}"
+    :moved(household, to, _) => "{household} moves to {to}"
+    :left(household) => "{household} leaves"
+    :replaced(part, _, _) => "{part} is replaced"
+    :installed(part, _) => "{part} is installed"
+    :received(_) => "Received"
+    :paid_out(_) => "Paid out"
+    :paid_supplier(_) => "Paid to suppliers"
+  }
+}
 
 pub type Refusal = founding(Problem) | event(index: Int, Problem) | repeated(Repeat)
 
@@ -107,7 +124,7 @@ pub fn History.replay(self, record: fn(Entry, Network)) -> Network {
 
   var network = @found() catch problem { fail Refusal.founding(problem) }
   payments = Map.of(network.accounts(), account => (account.household, account.paid))
-  record(:founded(@founded, payments), network)
+  record(Entry { date: @founded, kind: :founded(payments) }, network)
 
   repeat = first_repeat(@events)
   for index, event in @events {
@@ -115,8 +132,8 @@ pub fn History.replay(self, record: fn(Entry, Network)) -> Network {
 
     // An earlier mistake is reported first. The books might refuse a copy too, but less helpfully.
     if repeat is some(found) and found.index == index { fail Refusal.repeated(found) }
-    entry = enter(edit network, event) catch problem { fail Refusal.event(index, problem) }
-    record(entry, network)
+    kind = enter(edit network, event) catch problem { fail Refusal.event(index, problem) }
+    record(Entry { date: event.date(), kind }, network)
   }
 
   network
@@ -131,37 +148,35 @@ fn History.found(self) -> Network {
   Network.found(@founded, new_parts, @founders.map((household, at) => Connection { household, at }))
 }
 
-fn enter(edit network: Network, event: Event) -> Entry {
+fn enter(edit network: Network, event: Event) -> EntryKind {
   match event {
-    :join(join) => :joined(join, network.join(join.date, join.household, join.at))
-    :move(move) => :moved(move, network.move(move.date, move.household, move.to))
-    :leave(leave) => {
-      network.leave(leave.date, leave.household)
-      :left(leave)
+    :join(Join { date, household, at }) => :joined(household, at, network.join(date, household, at))
+    :move(Move { date, household, to }) => :moved(household, to, network.move(date, household, to))
+    :leave(Leave { date, household }) => {
+      network.leave(date, household)
+      :left(household)
     }
-    :replace(replacement) => {
-      Replace { date, part, cost, life_years, paid_by, sold_for } = replacement
+    :replace(Replace { date, part, cost, life_years, paid_by, sold_for }) => {
       purchase = Purchase { cost, life_years, paid_by }
-      :replaced(replacement, network.replace(date, part, purchase, sold_for))
+      :replaced(part, network.replace(date, part, purchase, sold_for), sold_for)
     }
-    :install(install) => {
-      Install { date, part, upstream, cost, life_years, paid_by } = install
+    :install(Install { date, part, upstream, cost, life_years, paid_by }) => {
       purchase = Purchase { cost, life_years, paid_by }
-      :installed(install, network.install(date, NewPart { name: part, upstream, purchase }))
+      :installed(part, network.install(date, NewPart { name: part, upstream, purchase }))
     }
-    :receive(receipt) => {
-      from = in_yen(receipt.from)
-      network.receive(receipt.date, from)
-      :received(receipt.date, from)
+    :receive(Receive { date, from }) => {
+      amounts = in_yen(from)
+      network.receive(date, amounts)
+      :received(amounts)
     }
-    :pay_out(payout) => {
-      to = in_yen(payout.to)
-      network.pay_out(payout.date, to)
-      :paid_out(payout.date, to)
+    :pay_out(PayOut { date, to }) => {
+      amounts = in_yen(to)
+      network.pay_out(date, amounts)
+      :paid_out(amounts)
     }
-    :pay_supplier(payment) => {
-      network.pay_supplier(payment.date, payment.amount)
-      :paid_supplier(payment)
+    :pay_supplier(PaySupplier { date, amount }) => {
+      network.pay_supplier(date, amount)
+      :paid_supplier(amount)
     }
   }
 }

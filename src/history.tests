@@ -19,7 +19,7 @@ test "each kind of event is entered" {
   ]
   var entries = List<Entry>()
   closing = read_history(hub_with(events)).replay((entry, _) => entries.push(entry))
-  expect entries.size == 5 and entries[0] is :founded(_, paid) and paid.values() == [600, 600]
+  expect entries.size == 5 and entries[0].kind is :founded(paid) and paid.values() == [600, 600]
   expect closing.accounts().map(account => (account.is_connected, account.paid, account.refunded))
     == [(false, 600, 200), (true, 625, 200), (true, 425, 0), (false, 7, 0)]
 }
@@ -37,7 +37,7 @@ test "a purchase's payers, cost and life reach the books, whatever kind it is" {
   (source, part) = each((founded, "hub"), (replaced, "hub"), (installed, "drop"))
   var entries = List<Entry>()
   _ = read_history(source).replay((entry, _) => entries.push(entry))
-  :joined(_, settlement) = entries[entries.size - 1] else panic("the last event is a join")
+  :joined(_, _, settlement) = entries[entries.size - 1].kind else panic("the last event is a join")
   charge = settlement.charges[part]
   expect charge.value == 30_000
   expect charge.refunds.keys() == ["x", "y"]

@@ -56,7 +56,8 @@ fn balance_tables(network: Network, on: Date?, payout: Amounts?) -> Text {
 
 pub fn notice(history: History, on: Date?, household: Name) -> Text {
   var changes = Notice.new(household)
-  network = as_of(history, on).replay((entry, books) => changes.follow(books, caption(entry)))
+  network =
+    as_of(history, on).replay((entry, books) => changes.follow(books, caption_with_sale(entry)))
   date = on else network.today
   if not network.has_account(household) { fail NoReport.not_in_books(household, date) }
   rows = changes.lines.map(line => cells([
@@ -75,18 +76,11 @@ fn standing(balance: Int) -> Text {
   if balance < 0 { "owes {yen(-balance)}" } else { "is owed {yen(balance)}" }
 }
 
-fn caption(entry: Entry) -> Text {
-  match entry {
-    :joined(join, _) => "{join.household} joins at {join.at}"
-    :moved(move, _) => "{move.household} moves to {move.to}"
-    :replaced(replacement, _) if replacement.sold_for is not none =>
-      "{replacement.part} is replaced, and the old one sold"
-    :replaced(replacement, _) => "{replacement.part} is replaced"
-    :received(_, _) => "Received"
-    :paid_out(_, _) => "Paid out"
-    // These change no balance, so they get no line.
-    :founded(_, _) | :left(_) | :installed(_, _) | :paid_supplier(_) => ""
-  }
+// A sale shares its replacement's line, where the statement gives it a heading of its own.
+fn caption_with_sale(entry: Entry) -> Text {
+  var text = entry.caption()
+  if entry.kind is :replaced(_, _, some(_)) { text.add(", and the old one sold") }
+  text
 }
 
 // Leaves out the later events, but only if they'd be accepted too.

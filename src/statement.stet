@@ -1,47 +1,42 @@
 // The statement: who pays what at each entry, and then everyone's account.
-import cabling { Account, Amounts, Replacement, Settlement }
-import ./history { Entry, History, Replace }
+import cabling { Account, Amounts, Name, Settlement, Yen }
+import time { Date }
+import ./history { Entry, History }
 import ./layout { cells, columns, heading, total, yen }
 
 pub fn statement(history: History) -> Text {
   var text = ""
-  closing = history.replay((entry, _) => text.add(describe(entry) + "\n"))
+  closing = history.replay((entry, _) => text.add(section(entry) + "\n"))
   text + heading("Accounts") + accounts(closing.accounts())
 }
 
-fn describe(entry: Entry) -> Text {
-  match entry {
-    :founded(date, payments) =>
-      heading("{date}  The network is founded for {total(payments)}") + amounts("Paid by", payments)
-    :joined(join, settlement) =>
-      settled("{join.date}  {join.household} joins at {join.at}", settlement)
-    :moved(move, settlement) =>
-      settled("{move.date}  {move.household} moves to {move.to}", settlement)
-    :left(leave) => heading("{leave.date}  {leave.household} leaves")
-    :replaced(event, replacement) => replaced(event, replacement)
-    :installed(install, payments) => heading(
-      "{install.date}  {install.part} is installed for {total(payments)}"
-    ) + amounts("Paid by", payments)
-    :received(date, from) =>
-      heading("{date}  {total(from)} is received") + amounts("Received from", from)
-    :paid_out(date, to) => heading("{date}  {total(to)} is paid out") + amounts("Paid to", to)
-    :paid_supplier(payment) => heading("{payment.date}  {yen(payment.amount)} is paid to suppliers")
+fn section(entry: Entry) -> Text {
+  date = entry.date
+  match entry.kind {
+    :founded(payments) | :installed(_, payments) => purchase(entry, payments)
+    :joined(_, _, settlement) | :moved(_, _, settlement) => settled(entry, settlement)
+    :left(_) => heading("{date}  {entry.caption()}")
+    :replaced(_, replacement, none) => purchase(entry, replacement.payments)
+    :replaced(part, replacement, some(price)) =>
+      purchase(entry, replacement.payments) + "\n" + sale(date, part, price, replacement.refunds)
+    :received(from) => heading("{date}  {total(from)} is received") + amounts("Received from", from)
+    :paid_out(to) => heading("{date}  {total(to)} is paid out") + amounts("Paid to", to)
+    :paid_supplier(amount) => heading("{date}  {yen(amount)} is paid to suppliers")
   }
 }
 
-fn settled(event: Str, settlement: Settlement) -> Text {
-  heading("{event} for {yen(settlement.fee)}")
+fn settled(entry: Entry, settlement: Settlement) -> Text {
+  heading("{entry.date}  {entry.caption()} for {yen(settlement.fee)}")
     + charges(settlement)
     + amounts("Refund to", settlement.refunds)
 }
 
-fn replaced(event: Replace, replacement: Replacement) -> Text {
-  purchase = heading("{event.date}  {event.part} is replaced for {total(replacement.payments)}")
-    + amounts("Paid by", replacement.payments)
-  price = event.sold_for else return purchase
-  sale = heading("{event.date}  The old {event.part} is sold for {yen(price)}")
-    + amounts("Refund to", replacement.refunds)
-  "{purchase}\n{sale}"
+fn purchase(entry: Entry, payments: Amounts) -> Text {
+  heading("{entry.date}  {entry.caption()} for {total(payments)}") + amounts("Paid by", payments)
+}
+
+fn sale(date: Date, part: Name, price: Yen, refunds: Amounts) -> Text {
+  heading("{date}  The old {part} is sold for {yen(price)}") + amounts("Refund to", refunds)
 }
 
 fn charges(settlement: Settlement) -> Text {
