@@ -139,6 +139,15 @@ pub fn History.replay(self, record: fn(Entry, Network)) -> Network {
   network
 }
 
+pub fn History.closing_books(self) -> Network {
+  @replay((_, _) => {})
+}
+
+// The history as it stood at the end of that day.
+pub fn History.up_to(self, last_day: Date) -> History {
+  History { ..self, events: @events.filter(event => event.date() <= last_day) }
+}
+
 fn History.found(self) -> Network {
   new_parts = @parts.map(first => {
     FirstPart { part, upstream, cost, life_years, paid_by } = first

@@ -45,12 +45,12 @@ test "a purchase's payers, cost and life reach the books, whatever kind it is" {
 }
 
 test "a refusal says which event it's about" {
-  expect read_history(hub_with([c_joins, c_joins])).replay((_, _) => {}) fails :event(
+  expect read_history(hub_with([c_joins, c_joins])).closing_books() fails :event(
     1,
     :already_connected("c"),
   )
   expect read_history(hub_with([]).replace(`"b": "hub"`, `"b": "roof"`))
-    .replay((_, _) => {}) fails :founding(:unknown_part("roof"))
+    .closing_books() fails :founding(:unknown_part("roof"))
 }
 
 test "a file with a bad value or a misspelled field is refused" {
@@ -72,19 +72,19 @@ test "a file with a bad value or a misspelled field is refused" {
 
 test "a replacement is a copy if it lists the same payers, in any order" {
   reordered = new_hub.replace(`"a": 20, "b": 30`, `"b": 30, "a": 20`)
-  expect read_history(hub_with([new_hub, reordered])).replay((_, _) => {}) fails :repeated(Repeat {
+  expect read_history(hub_with([new_hub, reordered])).closing_books() fails :repeated(Repeat {
     index: 1,
     original: 0,
   })
 
   other = new_hub.replace(`"a": 20, "b": 30`, each(`"a": 30, "b": 20`, `"a": 20, "b": 30, "z": 0`))
-  expect read_history(hub_with([new_hub, other])).replay((_, _) => {}) succeeds
+  expect read_history(hub_with([new_hub, other])).closing_books() succeeds
 }
 
 test "of a copy and another mistake, the earlier is reported" {
   copy_first = read_history(hub_with([new_hub, new_hub, c_joins, new_hub]))
-  expect copy_first.replay((_, _) => {}) fails :repeated(Repeat { index: 1, original: 0 })
+  expect copy_first.closing_books() fails :repeated(Repeat { index: 1, original: 0 })
 
   copy_last = read_history(hub_with([new_hub, c_joins, new_hub]))
-  expect copy_last.replay((_, _) => {}) fails :event(1, :out_of_order(_))
+  expect copy_last.closing_books() fails :event(1, :out_of_order(_))
 }

@@ -39,12 +39,15 @@ claim before Network.proposed_payout(books, _) {
 
 fn main() -> u8 {
   options = cli.read<Options>("latecomers") catch e { return cli.report(e) }
-  source = io.reader_or_stdin(options.file.path()).read_all() catch e { return report(2, "{e}") }
-  text = render(read_history(source), options) catch e {
-    return report(if e is NoReport(_) { 2 } else { 1 }, "{e}")
+  source = io.reader_or_stdin(options.file.path()).read_all() catch e {
+    return print_error(2, "{e}")
   }
 
-  io.write_stdout(text) catch e { return report(3, "the output is incomplete: {e}") }
+  text = render(read_history(source), options) catch e {
+    return print_error(if e is NoReport(_) { 2 } else { 1 }, "{e}")
+  }
+
+  io.write_stdout(text) catch e { return print_error(3, "the output is incomplete: {e}") }
   0
 }
 
@@ -57,6 +60,7 @@ fn render(history: History, options: Options) -> Text {
   statement(history)
 }
 
-fn report(exit_code: u8, message: Str) -> u8 {
+// Returns the exit code, for `main` to return.
+fn print_error(exit_code: u8, message: Str) -> u8 {
   io.report(exit_code, "latecomers: {system.unquoted_line(message)}")
 }

@@ -18,17 +18,17 @@ NoReport is Shown {
 
 // Only the whole history gets a proposal, since a later entry may have paid or spent the money.
 pub fn balances(history: History, on: Date?, minimum: Yen) -> Text {
-  so_far = as_of(history, on)
-  if so_far.events.size < history.events.size {
-    return balance_tables(so_far.replay((_, _) => {}), on, payout: none)
+  closing = history.closing_books()
+  date = report_date(history, closing, on)
+  if date < closing.today {
+    return balance_tables(history.up_to(date).closing_books(), date, payout: none)
       + "\nNo payout is proposed, since the history has later entries.\n"
   }
 
-  network = history.replay((_, _) => {})
-  balance_tables(network, on, network.proposed_payout(minimum))
+  balance_tables(closing, date, closing.proposed_payout(minimum))
 }
 
-fn balance_tables(network: Network, on: Date?, payout: Amounts?) -> Text {
+fn balance_tables(network: Network, date: Date, payout: Amounts?) -> Text {
   figures = network.balances()
   rows = figures.by_household.map((household, balance) => {
     var row = cells([household, yen(max(-balance, 0)), yen(max(balance, 0))])
@@ -49,17 +49,19 @@ fn balance_tables(network: Network, on: Date?, payout: Amounts?) -> Text {
     totals.push(cells(["Pay now", total(amounts)]))
   }
 
-  heading("Balances on {on else network.today}")
-    + columns(titles, rows)
-    + columns(["Total", "Amount"], totals)
+  heading("Balances on {date}") + columns(titles, rows) + columns(["Total", "Amount"], totals)
 }
 
 pub fn notice(history: History, on: Date?, household: Name) -> Text {
-  var changes = Notice.new(household)
-  network =
-    as_of(history, on).replay((entry, books) => changes.follow(books, caption_with_sale(entry)))
-  date = on else network.today
-  if not network.has_account(household) { fail NoReport.not_in_books(household, date) }
+  var changes = Notice.new(household), is_in_books = false
+  closing = history.replay((entry, books) => {
+    if on is some(last_day) and entry.date > last_day { return }
+    changes.follow(books, caption_with_sale(entry))
+    is_in_books = is_in_books or books.has_account(household)
+  })
+
+  date = report_date(history, closing, on)
+  if not is_in_books { fail NoReport.not_in_books(household, date) }
   rows = changes.lines.map(line => cells([
     "{line.date}",
     line.entry,
@@ -83,10 +85,9 @@ fn caption_with_sale(entry: Entry) -> Text {
   text
 }
 
-// Leaves out the later events, but only if they'd be accepted too.
-fn as_of(history: History, on: Date?) -> History {
-  last_day = on else return history
-  _ = history.replay((_, _) => {})
-  if last_day < history.founded { fail NoReport.before_founding(history.founded) }
-  History { ..history, events: history.events.filter(event => event.date() <= last_day) }
+// This needs the closing books, so a mistake in the history is reported before one in `on`.
+fn report_date(history: History, closing: Network, on: Date?) -> Date {
+  date = on else closing.today
+  if date < history.founded { fail NoReport.before_founding(history.founded) }
+  date
 }
