@@ -8,6 +8,7 @@ pub module
 import ./src/cabling/equipment
 import ./src/cabling/households
 import ./src/cabling/money
+import ./src/cabling/names
 import ./src/cabling/network
 import ./src/cabling/notice
 import ./src/cabling/part
@@ -30,7 +31,7 @@ pub type Notice = notice.Notice
 pub type NoticeLine = notice.NoticeLine
 pub type Problem = problem.Problem
 
-pub type Name = money.Name
+pub type Name = names.Name
 pub type Yen = money.Yen
 pub type Amounts = money.Amounts
 pub type Years = equipment.Years

@@ -1,6 +1,7 @@
 // The treasurer's cash book: who owes what, and what money has changed hands.
 import ./households { Households }
-import ./money { Amounts, Name, Yen, amount_for }
+import ./money { Amounts, Yen, amount_for }
+import ./names { Name }
 import ./parts { Parts, total_paid, total_refunded }
 import ./problem { Problem }
 

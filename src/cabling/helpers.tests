@@ -1,7 +1,8 @@
 import time { Date }
 import ./equipment { Equipment, Years }
 import ./households { Connection }
-import ./money { Amounts, Name, Yen }
+import ./money { Amounts, Yen }
+import ./names { Name }
 import ./network { Network, NewPart }
 import ./purchase { Purchase }
 

@@ -1,5 +1,6 @@
 // Who is plugged in where, and so who uses each part.
-import ./money { Amounts, Name }
+import ./money { Amounts }
+import ./names { Name }
 import ./problem { Problem }
 import ./tree { Tree }
 

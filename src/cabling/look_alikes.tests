@@ -1,7 +1,8 @@
 // The books refuse a name that looks like another, whichever way it comes in.
 import ./helpers { amounts, opening_day, small_building }
 import ./households { Connection }
-import ./money { Name, Yen }
+import ./money { Yen }
+import ./names { Name }
 import ./network { Network, NewPart }
 import ./purchase { Purchase }
 

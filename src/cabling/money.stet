@@ -1,15 +1,7 @@
 // Whole yen, and how to divide them without losing one.
-import unicode
+import ./names { Name }
 
 pub type Yen = Int where it >= 0
-pub type Name = Text where has_visible_char(it), "can't be blank"
-
-// `Str.is_blank` won't do, since it takes most invisible characters for text.
-fn has_visible_char(text: Str) -> Bool { text.chars.any(char => is_visible(char)) }
-
-pub fn is_visible(char: Char) -> Bool {
-  not char.is_space() and not unicode.is_default_ignorable(char)
-}
 
 // An amount for each household.
 pub type Amounts = Map<Name, Yen>
@@ -56,6 +48,9 @@ pub fn apportion(amount: Yen, weights: [Yen]) -> List<Yen> {
   shares = WholeUnits.units(amount).split_by_weights(weights) else panic("a weight is positive")
   shares.map(share => Yen(share.units))
 }
+
+// std's division by largest remainder is a method of Decimal, and a Yen is a plain Int.
+type WholeUnits = Decimal(0)
 
 // Of two weights, one that's at most a yen smaller gets a share that's at most two yen smaller.
 pub proof fn shares_follow_weights(shares: [Yen], weights: [Yen], amount: Int) {
@@ -113,5 +108,3 @@ pub fn share_within(amount: Yen, limits: [Yen]) -> List<Yen> {
 }
 
 fn total_at_level(limits: [Yen], level: Yen) -> Int { limits.sum(limit => min(limit, level)) }
-
-type WholeUnits = Decimal(0)

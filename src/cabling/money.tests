@@ -1,6 +1,3 @@
-import unicode
-import ./helpers { all_chars }
-
 expect apportion(100, [1, 1, 1]) == [34, 33, 33]
 expect apportion(100, [1, 0, 2]) == [33, 0, 67]
 expect apportion(1, [5, 5]) == [1, 0]
@@ -24,11 +21,4 @@ test "limits that equal shares would meet change nothing" (amount: u32, first: u
   spare = [first] + rest
   equal = apportion(amount, List.filled(spare.size, Yen(1)))
   expect share_within(amount, List.filled_by(spare.size, at => Yen(equal[at] + spare[at]))) == equal
-}
-
-test "in all of Unicode, a name is blank just if it has only whitespace and invisible characters" {
-  chars = all_chars()
-  (before, after) = each(("", ""), ("\u{200e} ", "\u{ad}"))
-  expect chars.filter(char => Name.of("{before}{char}{after}") is none)
-    == chars.filter(char => char.is_space() or unicode.is_default_ignorable(char))
 }

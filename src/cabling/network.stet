@@ -6,7 +6,8 @@ import ./households {
   Connection, Households, are_on_tree, are_plugged_in, can_plug_in, has_same_plugs, open_accounts,
   plug_in, plug_of, relies_on,
 }
-import ./money { Amounts, Name, Yen, amount_for }
+import ./money { Amounts, Yen, amount_for }
+import ./names { Name, look_alike }
 import ./part { Part }
 import ./parts {
   Parts, Settlement, all_have_accounts, are_valued_by, has_right_users, has_same_stakes,
@@ -17,7 +18,7 @@ import ./payout { Creditor, propose }
 import ./problem { Problem }
 import ./purchase { Purchase }
 import ./sale { can_sell, is_shared_evenly, share_price }
-import ./spellings { Spellings, has_look_alikes, look_alike }
+import ./spellings { Spellings, has_look_alikes }
 import ./sunk_cost { nobody_can_profit, sunk_cost_spec, total_sunk }
 import ./tree { Tree }
 

@@ -1,6 +1,6 @@
 // The notice for one door: each entry that changed a household's balance.
 import time { Date }
-import ./money { Name }
+import ./names { Name }
 import ./network { Network }
 
 // It follows the books as they're written. They keep no such list for everyone, since one join can

@@ -2,7 +2,8 @@
 import time { Date }
 import ./division { Holder }
 import ./equipment { Equipment }
-import ./money { Amounts, Name, Yen, amount_for, apportion, is_in_proportion }
+import ./money { Amounts, Yen, amount_for, apportion, is_in_proportion }
+import ./names { Name }
 import ./sunk_cost { sunk_cost_spec }
 
 pub type Part {

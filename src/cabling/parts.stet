@@ -2,7 +2,8 @@
 import time { Date }
 import ./equipment { Equipment }
 import ./households { Households, plug_of, relies_on }
-import ./money { Amounts, Name, Yen, add_amounts, amount_for }
+import ./money { Amounts, Yen, add_amounts, amount_for }
+import ./names { Name }
 import ./part { Charge, Part }
 import ./sunk_cost {
   nobody_can_profit, refundable_spec, sale_limit_spec, sunk_cost_spec, total_sunk,

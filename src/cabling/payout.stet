@@ -1,5 +1,6 @@
 // Which of the households that are owed money the treasurer should pay now.
-import ./money { Amounts, Name, Yen }
+import ./money { Amounts, Yen }
+import ./names { Name }
 
 pub data Creditor { household: Name, is_connected: Bool, owed: Yen }
 

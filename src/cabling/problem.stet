@@ -1,6 +1,7 @@
 // Why the library refuses an entry.
 import time { Date }
-import ./money { Name, Yen }
+import ./money { Yen }
+import ./names { Name }
 
 pub type Problem =
   | unknown_part(Name)

@@ -1,7 +1,8 @@
 // Buying a cable or a switch, and who pays for it.
 import time { Date }
 import ./equipment { Equipment, Years }
-import ./money { Amounts, Name, Yen, amount_for, apportion, is_in_proportion }
+import ./money { Amounts, Yen, amount_for, apportion, is_in_proportion }
+import ./names { Name }
 import ./problem { Problem }
 
 // Without `paid_by`, the part's users pay equally, and the earlier ones pay the odd yen.

@@ -1,6 +1,7 @@
 // Selling a part's old equipment, and who gets the price.
 import time { Date }
-import ./money { Amounts, Name, Yen, amount_for, share_within }
+import ./money { Amounts, Yen, amount_for, share_within }
+import ./names { Name }
 import ./parts { Parts }
 import ./problem { Problem }
 import ./sunk_cost { sale_limit, sale_limit_spec }

@@ -1,7 +1,6 @@
 // Tells a new household from another spelling of one that's already in the books.
-import unicode
 import ./households { Households }
-import ./money { Name, is_visible }
+import ./names { Name, look_alike, look_of }
 import ./problem { Problem }
 
 // The names in the books. They're kept by their look, so that a new one needn't be compared with
@@ -68,25 +67,3 @@ pub spec fn has_look_alikes(households: Households) -> Bool {
     any other, _ in households { look_alike(name, other) }
   }
 }
-
-pub spec fn look_alike(name: Name, other: Name) -> Bool {
-  name != other and look_of(name) == look_of(other)
-}
-
-// What's left of a name without its width, case, whitespace and invisible characters, and with a
-// hyphen for each dash.
-fn look_of(name: Name) -> Text {
-  var visible = ""
-  for char in unicode.fold_full(unicode.nfkc(name)).chars {
-    if is_visible(char) {
-      visible.push_char(if is_dash(char) { '-' } else { char })
-    }
-  }
-
-  // Folding or a removal can leave a letter next to a mark that it should be joined with.
-  unicode.nfkc(visible)
-}
-
-// U+2212 is the minus sign, and U+30FC is the long vowel mark that a Japanese keyboard types for
-// `-`.
-fn is_dash(char: Char) -> Bool { char is '\u{2010}'..='\u{2015}' | '\u{2212}' | '\u{30fc}' }

@@ -20,7 +20,8 @@
 // Keep the two apart, so that one slip can't change both.
 import time { Date }
 import ./equipment
-import ./money { Name, Yen, amount_for }
+import ./money { Yen, amount_for }
+import ./names { Name }
 import ./part { Charge, Part }
 import ./parts { Parts, are_valued_by, total_paid, total_refunded }
 

@@ -1,5 +1,5 @@
 // How the parts are wired together.
-import ./money { Name }
+import ./names { Name }
 import ./problem { Problem }
 
 // Each part's neighbor toward the outside line, which is none for the part that meets that line.

@@ -54,3 +54,10 @@ test "in all of Unicode, just what normalizes to a dash looks like a hyphen" {
   expect chars.filter(char => look_of("2{char}1") == hyphenated)
     == chars.filter(char => dashes.has(unicode.nfkc("{char}")))
 }
+
+test "in all of Unicode, a name is blank just if it has only whitespace and invisible characters" {
+  chars = all_chars()
+  (before, after) = each(("", ""), ("\u{200e} ", "\u{ad}"))
+  expect chars.filter(char => Name.of("{before}{char}{after}") is none)
+    == chars.filter(char => char.is_space() or unicode.is_default_ignorable(char))
+}
