@@ -15,7 +15,10 @@ pub fn columns(titles: [Str], rows: [List<Text>], word_columns: Int = 1) -> Text
   lines.extend(rows)
   alignments =
     List.filled_by(titles.size, at => if at < word_columns { Align.left } else { Align.right })
-  "\n" + unicode.format_table(lines, alignments).lines().map(line => "  {line}\n").join("")
+
+  var text = "\n"
+  for line in unicode.format_table(lines, alignments).lines() { text.add("  {line}\n") }
+  text
 }
 
 pub fn cells(texts: [Str]) -> List<Text> { texts.map(text => "{text}") }
